@@ -1,8 +1,10 @@
 // Places and directions, as seen from above. Lengths are millimeters, x runs to the right, and y
 // runs from the back wall toward the door.
+import json { Json }
 
 pub type Coordinate = Int where -10_000 <= it <= 10_000
 pub data Point { x: Coordinate, y: Coordinate }
+pub Point is Json
 
 pub fn Point.moved(self, x: Int, y: Int) -> Point { Point { x: @x + x, y: @y + y } }
 
@@ -14,6 +16,9 @@ pub fn Point.squared_distance(self, other: Point) -> Int {
 pub const notches = 24
 pub const degrees_per_notch = 360 / notches
 pub type Heading = Int where 0 <= it < notches
+pub const doorward: Heading = 0
+pub const leftward: Heading = 6
+pub const rightward: Heading = 18
 
 pub fn turned(heading: Int, clockwise: Int) -> Heading { (heading + clockwise).floor_mod(notches) }
 

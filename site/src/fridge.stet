@@ -1,0 +1,50 @@
+// The food that's in the house, on the shelf or in the shopping bags.
+import json { Json }
+import ./food { Food }
+import ./footprint { are_apart }
+import ./item { Age, Item }
+
+pub type Fridge { pub readonly items: Map<Food, Item> }
+  claim every food, item in @items { item.food == food and item.is_supported() }
+  // allow(slow-guard): There's at most one of each food.
+  claim every food, item in @items {
+    every other_food, other in @items {
+      food == other_food or are_apart(item.footprint(), other.footprint())
+    }
+  }
+
+pub Fridge is Json
+
+pub fn Fridge.new() -> Fridge {
+  claim result.items.size == 0
+
+  Fridge { items: Map() }
+}
+
+pub fn Fridge.shelved(self) -> List<Item> { @items.values().filter(item => item.is_shelved()) }
+pub fn Fridge.bagged(self) -> List<Item> { @items.values().filter(item => not item.is_shelved()) }
+
+// An item is never in its own way, so this also says whether one can be moved.
+pub fn Fridge.has_room_for(self, item: Item) -> Bool {
+  claim result
+    == (item.is_supported() and every food, other in @items {
+      food == item.food or are_apart(item.footprint(), other.footprint())
+    })
+
+  patch = item.footprint()
+  item.is_supported()
+    and @items.all((food, other) => food == item.food or patch.is_apart_from(other.footprint()))
+}
+
+// Adds an item or moves it. Returns false, and changes nothing, if there's no room.
+pub fn Fridge.put(edit self, item: Item) -> Bool {
+  claim result == (old self).has_room_for(item)
+  claim if result { @items.get(item.food) == item } else { identical(self, old self) }
+  claim every food: Food {
+    food == item.food or @items.get(food) == (old @items).get(food)
+  }
+
+  if not @has_room_for(item) { return false }
+  @items[item.food] = item
+  true
+}
