@@ -76,3 +76,22 @@ pub fn Footprint.slides_past(self, other: Footprint, end: Point) -> Bool {
   gaps = List.filled_by(notches, side => @sliding_gap(end, other, side))
   crossing.first_contact(gaps) is none
 }
+
+// Whether one point of a line is within the footprint.
+pub spec fn Footprint.is_under_line(self, start: Point, end: Point, at: Fraction) -> Bool {
+  every side in 0..notches {
+    start.along(side) * (at.whole - at.part) + end.along(side) * at.part
+      <= (@center.along(side) + @reach(side)) * at.whole
+  }
+}
+
+pub fn Footprint.line_gaps(self, start: Point, end: Point) -> List<Gap> {
+  claim every at: Fraction {
+    crossing.is_inside(result, at) == @is_under_line(start, end, at)
+  }
+
+  List.filled_by(notches, side => {
+    edge = @center.along(side) + @reach(side)
+    Gap { start: start.along(side) - edge, end: end.along(side) - edge }
+  })
+}
