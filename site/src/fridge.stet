@@ -48,3 +48,28 @@ pub fn Fridge.put(edit self, item: Item) -> Bool {
   @items[item.food] = item
   true
 }
+
+// Gives each item a new age and leaves it where it stands. Those that are given none have gone.
+pub fn Fridge.with_ages(self, age_of: fn(Item) -> Age?) -> Fridge {
+  claim every food, item in @items {
+    result.items.get(food) == age_of(item).map(age => Item { ..item, age })
+  }
+
+  claim every food, _ in result.items { @items.has(food) }
+
+  var items = Map<Food, Item>()
+  for food, item in @items {
+    invariant every kept_food, kept in items {
+      @items.get(kept_food) is some(before) and kept == Item { ..before, age: kept.age }
+    }
+
+    invariant every done_food, done in @items {
+      items.get(done_food)
+        == if _rest.has(done_food) { none } else { age_of(done).map(age => Item { ..done, age }) }
+    }
+
+    if age_of(item) is some(age) { items[food] = Item { ..item, age } }
+  }
+
+  Fridge { items }
+}
