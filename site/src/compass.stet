@@ -18,6 +18,7 @@ pub const degrees_per_notch = 360 / notches
 pub type Heading = Int where 0 <= it < notches
 pub const doorward: Heading = 0
 pub const leftward: Heading = 6
+pub const backward: Heading = 12
 pub const rightward: Heading = 18
 
 pub fn turned(heading: Int, clockwise: Int) -> Heading { (heading + clockwise).floor_mod(notches) }

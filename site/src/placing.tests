@@ -1,0 +1,29 @@
+import ./samples { at, fridge_of }
+
+test "food lands where it's dropped if there's room" {
+  expect nearest(Fridge(), at(:jam, 123, 45)) == at(:jam, 123, 45)
+}
+
+test "food that's dropped off an edge lands on the closest surface" {
+  expect nearest(Fridge(), at(:jam, -500, -500)) == at(:jam, 39, 39)
+  expect nearest(Fridge(), at(:jam, 100, 440)) == at(:jam, 100, 301)
+  expect nearest(Fridge(), at(:jam, 100, 460)) == at(:jam, 100, 599)
+}
+
+test "food that's dropped on other food lands beside it, or nowhere" {
+  fridge = fridge_of([at(:milk, 300, 100)])
+  expect nearest(fridge, at(:jam, 360, 100)) == at(:jam, 384, 100)
+  expect nearest(fridge, at(:jam, 360, 100), within: 20) is none
+}
+
+test "a nudge goes a stride, stops at a neighbor, and then hops over it" {
+  fridge = fridge_of([at(:milk, 300, 100)])
+  expect nudged(fridge, at(:jam, 200, 100), compass.rightward, 10) == at(:jam, 210, 100)
+  expect nudged(fridge, at(:jam, 210, 100), compass.rightward, 10) == at(:jam, 216, 100)
+  expect nudged(fridge, at(:jam, 216, 100), compass.rightward, 10) == at(:jam, 384, 100)
+}
+
+test "a nudge crosses from a bag to the shelf, but not through a wall" {
+  expect nudged(Fridge(), at(:jam, 100, 599), compass.backward, 10) == at(:jam, 100, 301)
+  expect nudged(Fridge(), at(:jam, 100, 39), compass.backward, 10) is none
+}
