@@ -32,8 +32,8 @@ pub fn Item.is_due(self, today: Day) -> Bool { @due is some(day) and day <= toda
 pub data Surface { left: i16, right: i16, back: i16, front: i16 }
 
 pub const shelf = Surface { left: 0, right: 600, back: 0, front: 340 }
-pub const left_bag = Surface { left: 0, right: 250, back: 560, front: 720 }
-pub const right_bag = Surface { left: 350, right: 600, back: 560, front: 720 }
+pub const left_bag = Surface { left: 0, right: 250, back: 540, front: 726 }
+pub const right_bag = Surface { left: 350, right: 600, back: 540, front: 726 }
 
 pub fn Surface.holds(self, patch: Footprint) -> Bool {
   (sideways, lengthways) = (patch.reach(compass.leftward), patch.reach(compass.doorward))

@@ -1,3 +1,4 @@
+import ./food { Food }
 import ./samples { at, fridge_of }
 
 test "food lands where it's dropped if there's room" {
@@ -6,8 +7,8 @@ test "food lands where it's dropped if there's room" {
 
 test "food that's dropped off an edge lands on the closest surface" {
   expect nearest(Fridge(), at(:jam, -500, -500)) == at(:jam, 39, 39)
-  expect nearest(Fridge(), at(:jam, 100, 440)) == at(:jam, 100, 301)
-  expect nearest(Fridge(), at(:jam, 100, 460)) == at(:jam, 100, 599)
+  expect nearest(Fridge(), at(:jam, 100, 430)) == at(:jam, 100, 301)
+  expect nearest(Fridge(), at(:jam, 100, 450)) == at(:jam, 100, 579)
 }
 
 test "food that's dropped on other food lands beside it, or nowhere" {
@@ -24,6 +25,14 @@ test "a nudge goes a stride, stops at a neighbor, and then hops over it" {
 }
 
 test "a nudge crosses from a bag to the shelf, but not through a wall" {
-  expect nudged(Fridge(), at(:jam, 100, 599), compass.backward, 10) == at(:jam, 100, 301)
+  expect nudged(Fridge(), at(:jam, 100, 579), compass.backward, 10) == at(:jam, 100, 301)
   expect nudged(Fridge(), at(:jam, 100, 39), compass.backward, 10) is none
+}
+
+test "anything fits in a bag, whichever way it's turned" {
+  for food in Food.all {
+    for heading in 0..24 {
+      expect nearest(Fridge(), at(food, 100, 640, heading: heading))?.is_shelved() == false
+    }
+  }
 }

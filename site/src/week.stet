@@ -1,0 +1,72 @@
+// One game, from Monday morning to Sunday night.
+import json { Json }
+import ./compass { Heading, Point }
+import ./food { Food }
+import ./fridge { Fridge }
+import ./item { Day, Item, days_in_week }
+import ./night { Outcome }
+import ./shopping { Household, Purchase }
+
+pub const day_names = ["Monday", "Tuesday", "Wednesday", "Thursday", "Friday", "Saturday", "Sunday"]
+
+// Only this file can change a Week, so food can age only in `close_door`.
+pub type Week {
+  pub readonly household: Household,
+  pub readonly seed: u32,
+  pub readonly fridge: Fridge,
+  pub readonly nights: List<List<Outcome>>,
+}
+  claim @nights.size <= days_in_week
+
+pub Week is Json
+
+pub fn Week.new(household: Household, seed: u32) -> Week {
+  purchases = shopping.plan(household, seed)
+  var fridge = shopping.messy_shelf(purchases, seed)
+  for item in shopping.delivery(purchases, 0) { _ = fridge.put(item) }
+  Week { household, seed, fridge, nights: [] }
+}
+
+pub fn Week.is_over(self) -> Bool { @nights.size == days_in_week }
+pub fn Week.today(self) -> Day { min(@nights.size, days_in_week - 1) }
+pub fn Week.plan(self) -> List<Purchase> { shopping.plan(@household, @seed) }
+
+// Does nothing if there's no room there, or the week is over.
+pub fn Week.move(edit self, food: Food, center: Point, heading: Heading) {
+  spec before = (old @fridge).items
+  claim every other: Food {
+    other == food or @fridge.items.get(other) == before.get(other)
+  }
+
+  claim @fridge.items.get(food).map(it => (it.age, it.due))
+    == before.get(food).map(it => (it.age, it.due))
+  claim @nights == old @nights
+
+  if @is_over() { return }
+  moved = Item { ..(@fridge.items.get(food) else return), center, heading }
+  _ = @fridge.put(moved)
+}
+
+pub fn Week.close_door(edit self) {
+  spec evening = old self
+  claim if evening.is_over() {
+    identical(self, evening)
+  } else {
+    night.follows_overnight(evening.fridge, @fridge, evening.today())
+      and @nights.size == evening.nights.size + 1
+  }
+
+  if @is_over() { return }
+  today = @today()
+  var morning = night.morning_after(@fridge, today)
+  if Day.of(today + 1) is some(tomorrow) {
+    for item in shopping.delivery(@plan(), tomorrow) {
+      invariant night.follows_overnight(@fridge, morning, today)
+
+      if not @fridge.items.has(item.food) { _ = morning.put(item) }
+    }
+  }
+
+  @nights.push(night.outcomes(@fridge, today))
+  @fridge = morning
+}

@@ -1,0 +1,42 @@
+import ./score
+
+test "all the shopping arrives on its day, fresh and in the bags" (
+  household: Household,
+  seed: u32,
+) {
+  var week = Week(household, seed)
+  expect week.fridge.shelved().size == household.stocked
+  for day in 0..7 {
+    expect week.today() == day and not week.is_over()
+    bagged = week.fridge.bagged()
+    expect bagged.size == household.bought
+    expect bagged.all(item => item.age == 0 and (item.due else day) >= day)
+    week.close_door()
+  }
+
+  expect week.is_over() and week.fridge.bagged().is_empty()
+}
+
+test "every dinner has one dish of leftovers, and no food comes twice" (
+  household: Household,
+  seed: u32,
+) {
+  purchases = shopping.plan(household, seed)
+  expect Set.of(purchases.map(it => it.food)).size == purchases.size
+  for day in 0..7 {
+    dinner = purchases.filter(it => it.due == day)
+    expect dinner.size == household.eaten
+    expect dinner.count(it => it.food.is_leftovers) == 1
+  }
+}
+
+test "slips add up, and the score stops at zero" {
+  furry = Outcome { food: :jam, age: 0, was_due: false, fate: :aged }
+  stuck = Outcome { food: :pie, age: 0, was_due: true, fate: :kept }
+  gone = Outcome { food: :soup, age: 2, was_due: true, fate: :walked_out }
+  eaten = Outcome { food: :rice, age: 1, was_due: true, fate: :eaten }
+  expect score.after([]) == 100
+  expect score.after([[furry, stuck], [gone, eaten]]) == 100 - 2 - 5 - 17
+  expect score.after(List.filled(7, [gone])) == 0
+  expect [100, 98, 80, 79, 50, 49].map(score.stars) == [3, 2, 2, 1, 1, 0]
+}
