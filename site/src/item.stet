@@ -35,6 +35,9 @@ pub const shelf = Surface { left: 0, right: 600, back: 0, front: 340 }
 pub const left_bag = Surface { left: 0, right: 250, back: 540, front: 726 }
 pub const right_bag = Surface { left: 350, right: 600, back: 540, front: 726 }
 
+pub fn Surface.width(self) -> Int { Int(@right) - @left }
+pub fn Surface.depth(self) -> Int { Int(@front) - @back }
+
 pub fn Surface.holds(self, patch: Footprint) -> Bool {
   (sideways, lengthways) = (patch.reach(compass.leftward), patch.reach(compass.doorward))
   Int(@left) * unit + sideways <= patch.center.x * unit <= Int(@right) * unit - sideways

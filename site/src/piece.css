@@ -1,0 +1,12 @@
+text { text-anchor: middle; }
+
+.body { stroke: #1d2b3670; stroke-width: 1.5; }
+.dish { fill: #ffffff9e; }
+.picture { font-size: 23px; }
+.name { fill: var(--ink); font-size: 10.5px; font-weight: 700; }
+
+.label, .label-edge { fill: none; stroke-linecap: round; stroke-linejoin: round; }
+.label { stroke: #fff; stroke-width: 9; }
+.label-edge { stroke: var(--ink); stroke-width: 12; }
+.unseen .label-edge { stroke: var(--bad); stroke-width: 14; }
+.unseen .dish { fill: #aab4c8d0; }

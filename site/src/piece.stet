@@ -1,0 +1,59 @@
+// One item, from above.
+import ./compass
+import ./item { Item }
+import ./shapes { points }
+import ./survey { Status }
+
+pub view Piece(status: Status, ...g) {
+  live item = status.item
+
+  <g
+    class="piece"
+    class.unseen={status.is_hidden()}
+    id="piece-{@item.food.name}"
+    role="button"
+    aria-label="{@item.food.title}, {status.verdict()}"
+    ...
+  >
+    <Lid item={@item}/>
+    <polyline class="label-edge" points={points(shapes.label_strip(@item))}/>
+    <polyline class="label" points={points(shapes.label_strip(@item))}/>
+    <g class="caption" transform="translate({@item.center.x} {@item.center.y})">
+      <text class="picture" y="1">{@item.food.picture}</text>
+      <text class="name" y="16">{@item.food.title}</text>
+    </g>
+  </g>
+}
+
+view Lid(item: Item) {
+  <g
+    class="lid"
+    transform="translate({item.center.x} {item.center.y}) rotate({item.heading * compass.degrees_per_notch})"
+  >
+    match item.food.pack.outline {
+      :round(radius) => {
+        <circle class="body" r={radius} fill={item.food.color}/>
+        <circle class="dish" r={radius - 6}/>
+      }
+      :box(across, deep) => {
+        <rect
+          class="body"
+          x={-across}
+          y={-deep}
+          width={2 * across}
+          height={2 * deep}
+          rx="4"
+          fill={item.food.color}
+        />
+        <rect
+          class="dish"
+          x={7 - across}
+          y={7 - deep}
+          width={2 * across - 14}
+          height={2 * deep - 14}
+          rx="7"
+        />
+      }
+    }
+  </g>
+}
