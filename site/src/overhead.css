@@ -1,4 +1,4 @@
-svg { display: block; width: 100%; user-select: none; }
+svg { display: block; width: 100%; overflow: visible; user-select: none; touch-action: none; }
 text { text-anchor: middle; }
 
 .casing { fill: var(--enamel); }
@@ -17,11 +17,17 @@ text { text-anchor: middle; }
 .lane text { fill: #fff; font-size: 13px; font-weight: 700; }
 
 .lines { fill: none; pointer-events: none; stroke-width: 1; stroke-opacity: 0.45; }
+.lines.chosen { stroke-width: 2; stroke-opacity: 0.95; }
 .reaches { stroke: #f5b62c; }
 .blocked, .beyond { stroke: #ff5c5c; }
 .beyond { stroke-dasharray: 2 4; }
 .spot { fill: var(--bad); }
 .spot.lit { fill: var(--good); }
+
+.carried { fill-opacity: 0.45; stroke: #fff; stroke-width: 2; stroke-dasharray: 6 4; pointer-events: none; }
+.knob { cursor: grab; }
+.knob path, .cap { fill: none; stroke: var(--ink); stroke-width: 2; stroke-linecap: round; }
+.cap { fill: var(--bulb); }
 
 .shoulders { fill: #ee7d62; }
 .skin { fill: #dba57c; }

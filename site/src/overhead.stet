@@ -1,6 +1,8 @@
 // The shelf from above, with the sight lines and the shopping bags.
-import ./game
-import ./item { Surface, left_bag, right_bag, shelf }
+import page
+import ./compass
+import ./hand { Grip }
+import ./item { Item, Surface, left_bag, right_bag, shelf }
 import ./piece { Piece }
 import ./shapes { Vector, eye, points }
 import ./sight { Line }
@@ -8,14 +10,45 @@ import ./survey { Status }
 
 const frame = Surface { left: -34, right: 634, back: -34, front: 738 }
 
+// How far a wheel has to roll to turn an item one notch, in pixels.
+const wheel_notch = 40.0
+
+fn point_under(event: PointerEvent) -> Vector {
+  box = page.rect("#overhead") else panic("the shelf isn't drawn")
+  Vector { x: F64(frame.left), y: F64(frame.back) }
+    + Vector { x: event.client_x - box.x, y: event.client_y - box.y }
+      * (F64(frame.width()) / box.width)
+}
+
+fn press(event: PointerEvent, item: Item, grip: Grip) {
+  event.stop_propagation()
+  if event.button == 0 { hand.grab(item, grip, event.id, point_under(event)) }
+}
+
 pub view Overhead() {
-  live shelved = game.statuses.filter(status => status.item.is_shelved())
+  var rolled = 0.0
+
+  // Over anything but the chosen item, the wheel is left to scroll the page.
+  fn roll(event: PointerEvent, item: Item) {
+    if hand.chosen != item.food { return }
+    event.prevent_default()
+    @rolled += event.dy
+    if @rolled.abs() < wheel_notch { return }
+    hand.turn(if @rolled > 0.0 { 1 } else { -1 })
+    @rolled = 0.0
+  }
+
+  live shelved = hand.statuses.filter(status => status.item.is_shelved())
 
   <svg
     id="overhead"
     viewBox="{frame.left} {frame.back} {frame.width()} {frame.depth()}"
     role="group"
     aria-label="The shelf from above"
+    on.pointerdown={hand.choose(none)}
+    on.pointermove={if hand.hold is not none { hand.drag(event.id, point_under(event)) }}
+    on.pointerup={hand.let_go(event.id)}
+    on.pointercancel={if hand.hold?.pointer == event.id { hand.put_back() }}
   >
     <Cabinet/>
     <Bag bag={left_bag}/>
@@ -28,14 +61,53 @@ pub view Overhead() {
     for status in @shelved key status.item.food {
       if status.is_due { <Lane status={status}/> }
     }
-    for status in game.statuses key status.item.food { <Piece status={status}/> }
+    for status in hand.statuses key status.item.food {
+      <Piece
+        status={status}
+        is_chosen={hand.chosen == status.item.food}
+        tabindex="0"
+        on.focus={hand.choose(status.item.food)}
+        on.pointerdown={press(event, status.item, :body)}
+        on.pointermove={}
+        on.wheel={roll(event, status.item)}
+      />
+    }
     for status in @shelved key status.item.food {
-      <g class="lines" data-food={status.item.food.name}>
+      <g
+        class="lines"
+        class.chosen={hand.chosen == status.item.food}
+        data-food={status.item.food.name}
+      >
         for i, line in status.lines key i { <SightLine line={line}/> }
       </g>
     }
     <Onlooker/>
+    if hand.hold is some(hold) and hold.wanted.center.squared_distance(hold.landing.center) > 400 {
+      <polygon
+        class="carried"
+        points={points(shapes.rim(hold.wanted))}
+        fill={hold.wanted.food.color}
+      />
+    }
+    if hand.chosen_status is some(status) { <Knob item={status.item}/> }
   </svg>
+}
+
+// The handle that turns an item. It sticks out of the label, so the label faces where it's pulled.
+view Knob(item: Item) {
+  live place = shapes.on_item(item, item.footprint().reach(item.heading) / compass.unit + 28, 0)
+
+  <g
+    class="knob"
+    transform="translate({@place.svg()}) rotate({shapes.angle_of(item)})"
+    on.pointerdown={press(event, item, :knob)}
+    on.pointermove={}
+  >
+    <circle r="22" fill="transparent"/>
+    <path d="M0-22v9"/>
+    <circle class="cap" r="13"/>
+    <path d="M-7-2q7 8 14 0M-7 3v-5h5M7 3v-5h-5"/>
+  </g>
 }
 
 view Cabinet() {

@@ -4,11 +4,12 @@ import ./item { Item }
 import ./shapes { points }
 import ./survey { Status }
 
-pub view Piece(status: Status, ...g) {
+pub view Piece(status: Status, is_chosen: Bool, ...g) {
   live item = status.item
 
   <g
     class="piece"
+    class.chosen={is_chosen}
     class.unseen={status.is_hidden()}
     id="piece-{@item.food.name}"
     role="button"

@@ -8,6 +8,11 @@ pub data Vector { x: F64 = 0.0, y: F64 = 0.0 }
 pub Vector is vector
 
 pub fn Vector.at(point: Point) -> Vector { Vector { x: F64(point.x), y: F64(point.y) } }
+
+pub fn Vector.rounded(self) -> Point {
+  Point { x: @x.round().to_int_clamped(-5000, 5000), y: @y.round().to_int_clamped(-5000, 5000) }
+}
+
 pub fn Vector.length(self) -> F64 { @x.hypot(@y) }
 
 // Angles are in degrees, and go clockwise from the door as headings do.

@@ -1,0 +1,40 @@
+// Short ways for page tests to open a scene and play it.
+import json
+import test_tabs { BrowserTab, css, open_blank_tab }
+import ./food { Food }
+import ./item { Item }
+import ./samples { fridge_of }
+
+// Opens a saved game that has just these items.
+pub fn open_with(items: [Item], day: Int = 0) -> BrowserTab {
+  fridge = json.encode(fridge_of(items))
+  nights = List.filled(day, "[]").join(",")
+  tab = open_blank_tab()
+  tab.store(
+    :local,
+    "week",
+    "\{\"household\":\"solo\",\"seed\":1,\"fridge\":{fridge},\"nights\":[{nights}]}",
+  )
+  tab.visit("/")
+  tab
+}
+
+pub fn point(tab: BrowserTab, x: F64, y: F64) { tab.point_at(css("#overhead"), x, y) }
+
+pub fn pick_up(tab: BrowserTab, x: F64, y: F64) {
+  point(tab, x, y)
+  tab.pointer_down()
+}
+
+pub fn drop_at(tab: BrowserTab, x: F64, y: F64) {
+  point(tab, x, y)
+  tab.pointer_up()
+}
+
+pub fn piece(food: Food) -> Text { css("#piece-{food.name}") }
+
+// Where a piece is drawn, as its x, its y and its angle.
+pub fn place_of(tab: BrowserTab, food: Food) -> Text {
+  transform = tab.attribute(css("#piece-{food.name} .lid"), "transform") else ""
+  transform.replace("translate(", "").replace("rotate(", "").replace(")", "")
+}

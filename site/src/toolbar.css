@@ -1,0 +1,19 @@
+.toolbar {
+  display: flex;
+  flex-wrap: wrap;
+  align-items: center;
+  gap: 0.4rem;
+  padding: 0.5rem 0.75rem 0.5rem 1rem;
+  border-radius: 16px;
+  background: var(--dusk);
+}
+
+/* There's room for a third line, so that nothing jumps as the words change during a drag. */
+p { flex: 1 1 15rem; display: grid; align-content: center; min-height: 3.5rem; margin: 0; line-height: 1.25; }
+strong { color: var(--paper); }
+small { color: var(--moonlight); }
+
+@media (max-width: 34rem) {
+  p { flex-basis: 100%; }
+  button { flex: 1; }
+}

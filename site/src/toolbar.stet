@@ -1,0 +1,51 @@
+// Says how the chosen item stands, beside the buttons that act on it.
+import icons { Icon }
+import ./game
+import ./hand
+import ./item { Day, Item }
+import ./week { day_names }
+
+pub view Toolbar(...div) {
+  <div class="toolbar" ...>
+    <p role="status" id="chosen">
+      if hand.chosen_status is some(status) {
+        <strong>"{status.item.food.title}: {status.verdict()}"</strong>
+        <small>{details(status.item, game.week.today())}</small>
+      } else {
+        <strong>"Drag the food, and turn its label to the door."</strong>
+        <small>"Whatever can't be seen grows fur."</small>
+      }
+    </p>
+    <button
+      class="icon"
+      aria-label="Turn counterclockwise"
+      disabled={hand.chosen_status is none}
+      on.click={hand.turn(-1)}
+    >
+      <Icon name={icons.rotate_ccw}/>
+    </button>
+    <button
+      class="icon"
+      aria-label="Turn clockwise"
+      disabled={hand.chosen_status is none}
+      on.click={hand.turn(1)}
+    >
+      <Icon name={icons.rotate_cw}/>
+    </button>
+    <button disabled={not game.can_undo} on.click={game.undo_move()}>
+      <Icon name={icons.undo_2}/>"Undo"
+    </button>
+  </div>
+}
+
+fn details(item: Item, today: Day) -> Text {
+  due = match item.due {
+    none => "Keeps all week"
+    some(day) if day < today => "Overdue since {day_names[day]}"
+    some(day) if day == today => "Due tonight"
+    some(day) => "Due {day_names[day]}"
+  }
+
+  fur = if item.age == 0 { "fresh" } else { "{item.age.with_noun("night", "nights")} of fur" }
+  "{due} · {(item.food.pack.height + 5) / 10} cm tall · {fur}"
+}
