@@ -19,4 +19,4 @@
   --font-heading: Georgia, "Times New Roman", serif;
 }
 
-body { background: var(--night); }
+html, body { background: var(--night); }

@@ -71,3 +71,14 @@ test "a move in another tab ends this tab's drag, and can't be undone from here"
   expect place_of(tab, :jam) == "100 200 0" and place_of(tab, :milk) == "300 200 0"
   expect tab.is_disabled("Undo")
 }
+
+test "the front view paints near things last, follows a drag, and chooses what's clicked" {
+  tab = open_with([at(:cheese, 300, 250), at(:butter, 300, 100), at(:bacon, 80, 50, heading: 12)])
+  expect tab.texts(css(".packet text")) == ["🧈 Butter", "🧀 Cheese"]
+  pick_up(tab, 300, 250)
+  point(tab, 300, 35)
+  expect tab.texts(css(".packet text")) == ["🧀 Cheese", "🧈 Butter"]
+  tab.pointer_up()
+  tab.click(css(".packet[data-food=bacon]"))
+  expect tab.texts(css("#chosen strong")) == ["Bacon: turned away"]
+}

@@ -26,6 +26,7 @@ pub fn Vector.svg(self) -> Text { "{@x.to_fixed(1)},{@y.to_fixed(1)}" }
 pub fn points(outline: [Vector]) -> Text { outline.map(point => point.svg()).join(" ") }
 
 pub const eye = Vector.at(sight.eye)
+pub const label_wrap = F64(label.wrap * degrees_per_notch)
 
 pub fn angle_of(item: Item) -> F64 { F64(item.heading * degrees_per_notch) }
 
@@ -66,10 +67,7 @@ pub fn Edge.faces_eye(self) -> Bool {
 // The line that a label makes when it's seen from above, from its left to its right.
 pub fn label_strip(item: Item) -> List<Vector> {
   match item.food.pack.outline {
-    :round(radius) => {
-      wrap = F64(label.wrap * degrees_per_notch)
-      arc(item, radius, angle_of(item) + wrap, angle_of(item) - wrap)
-    }
+    :round(radius) => arc(item, radius, angle_of(item) + label_wrap, angle_of(item) - label_wrap)
     :box(half_width, half_depth) => [-1, 1].map(side => {
       on_item(item, half_depth, side * (half_width - label.margin))
     })

@@ -61,24 +61,30 @@ fn plan_dinner(edit purchases: List<Purchase>, day: Day, count: Int, edit rng: R
   }
 }
 
-// The shelf as someone careless left it.
+// The shelf as someone careless left it. Now and then a scatter leaves no gap for something large,
+// and is tried again.
 pub fn messy_shelf(purchases: [Purchase], seed: u32) -> Fridge {
-  claim every _, item in result.items { item.age == 0 }
-
   var rng = random.stream(seed, 1)
+  loop {
+    if scatter(purchases.filter(it => it.arrives is none), edit rng) is some(fridge) {
+      return fridge
+    }
+  }
+}
+
+fn scatter(purchases: [Purchase], edit rng: Rng) -> Fridge? {
   var fridge = Fridge()
-  for purchase in purchases.filter(it => it.arrives is none) {
+  for purchase in purchases {
     center = Point { x: rng.between(60, shelf.right - 60), y: rng.between(50, shelf.front - 50) }
-    heading = if rng.chance(0.3) {
-      rng.below(notches)
-    } else {
-      compass.turned(0, rng.between(-2, 2))
+    twist = if rng.chance(0.3) { rng.below(notches) } else { rng.between(-2, 2) }
+    wanted = Item {
+      food: purchase.food,
+      center,
+      heading: compass.turned(0, twist),
+      due: purchase.due,
     }
 
-    wanted = Item { food: purchase.food, center, heading, due: purchase.due }
-    _ = fridge.put(
-      placing.nearest(fridge, wanted, within: shelf.right) else panic("the shelf is full")
-    )
+    _ = fridge.put(try placing.nearest(fridge, wanted))
   }
 
   fridge

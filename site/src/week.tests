@@ -40,3 +40,7 @@ test "slips add up, and the score stops at zero" {
   expect score.after(List.filled(7, [gone])) == 0
   expect [100, 98, 80, 79, 50, 49].map(score.stars) == [3, 2, 2, 1, 1, 0]
 }
+
+test "a week starts even if its first scatter leaves no room" {
+  expect Week(:family, 201).fridge.shelved().size == Household.family.stocked
+}
