@@ -20,3 +20,8 @@
 }
 
 html, body { background: var(--night); }
+dialog { background: var(--paper); color: var(--ink); }
+
+@media (prefers-reduced-motion: reduce) {
+  * { animation: none !important; transition: none !important; }
+}

@@ -20,6 +20,33 @@ h1 span { color: var(--enamel); font-style: italic; font-weight: 400; }
 .front { grid-area: front; }
 .tools { grid-area: tools; }
 
+/* The note takes the height that's left, so the page keeps still as its lists change. */
+.note {
+  grid-area: note;
+  contain: size;
+  position: relative;
+  display: flex;
+  flex-direction: column;
+  gap: 0.4rem;
+  min-height: 17rem;
+  padding: 0.9rem 1.25rem;
+  border-radius: 4px 4px 16px 4px;
+  background: var(--paper);
+  color: var(--ink);
+}
+
+/* The magnet that holds it up. */
+.note::before {
+  content: "";
+  position: absolute;
+  inset: -0.45rem auto auto calc(50% - 0.8rem);
+  width: 1.6rem;
+  height: 1.6rem;
+  border-radius: 50%;
+  background: radial-gradient(circle at 35% 30%, #ffab96, #e2593b 60%);
+  box-shadow: 0 2px 3px #0005;
+}
+
 @media (max-width: 52rem) {
   main {
     grid-template: "head" "front" "board" "tools" "note" / minmax(0, 34rem);
@@ -28,4 +55,5 @@ h1 span { color: var(--enamel); font-style: italic; font-weight: 400; }
   }
 
   h1 { font-size: 1.35rem; }
+  .note { contain: none; }
 }

@@ -1,4 +1,7 @@
+import widgets/dialog
+import ./checklist { Checklist }
 import ./doorway { Doorway }
+import ./evening
 import ./overhead { Overhead }
 import ./toolbar { Toolbar }
 
@@ -8,5 +11,8 @@ view Page() {
     <div class="front"><Doorway/></div>
     <div class="board"><Overhead/></div>
     <Toolbar class="tools"/>
+    <section class="note"><Checklist/></section>
+    <evening.Report/>
+    <dialog.ConfirmDialog/>
   </main>
 }

@@ -1,4 +1,5 @@
 // What a hungry person sees on opening the door.
+import ./game
 import ./hand
 import ./item { shelf }
 import ./packet { Packet }
@@ -21,7 +22,16 @@ pub view Doorway() {
     for item in @items {
       <Packet item={item} is_chosen={hand.chosen == item.food} on.click={hand.choose(item.food)}/>
     }
+    if game.is_closing { <Door/> }
   </svg>
+}
+
+view Door() {
+  <g class="door">
+    <rect class="casing" x="-318" y="-108" width="636" height="268" rx="24"/>
+    <rect class="handle" x="-282" y="-50" width="18" height="150" rx="9"/>
+    <text y="38">"Good night"</text>
+  </g>
 }
 
 view Interior() {

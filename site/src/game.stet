@@ -7,14 +7,18 @@ import ./week { Week }
 // Everyone starts with the same week, whose shelf shows each kind of trouble.
 const first_seed = 1
 
+// Nothing can be moved while the door is swinging shut.
+pub var is_closing = false
+
 var history = undo.History<Week>.new()
 
 live saved = storage.slot("week", Week(:roommates, first_seed), on.outside_change: @history.clear())
 
 pub live week = @saved.value
-pub live can_undo = @history.can_undo()
+pub live can_undo = @history.can_undo() and not @is_closing
 
 pub fn place(item: Item) {
+  if @is_closing { return }
   var next = copy @week
   @history.change(edit next, it => it.move(item.food, item.center, item.heading))
   @saved.set(next)
@@ -22,5 +26,17 @@ pub fn place(item: Item) {
 
 pub fn undo_move() {
   var next = copy @week
-  if @history.undo(edit next) { @saved.set(next) }
+  if @can_undo and @history.undo(edit next) { @saved.set(next) }
+}
+
+// Returns false if the game is no longer the one that the player closed the door on.
+pub fn pass_night(take evening: Week) -> Bool {
+  @is_closing = true
+  await sleep(1500ms)
+  @is_closing = false
+  if @week != evening { return false }
+  evening.close_door()
+  @history.clear()
+  @saved.set(evening)
+  true
 }

@@ -27,8 +27,9 @@ pub data Hold {
 pub var chosen: Food? = none
 pub var hold: Hold? = none
 
-// The fridge as it would be if the player let go now.
-pub live statuses = survey.statuses(previewed(game.week, @hold).fridge, game.week.today())
+// The game as it would be if the player let go now.
+pub live preview = previewed(game.week, @hold)
+pub live statuses = survey.statuses(@preview.fridge, @preview.today())
 pub live chosen_status = @statuses.first_where(status => status.item.food == @chosen)
 
 fn previewed(take week: Week, held: Hold?) -> Week {
@@ -48,7 +49,7 @@ pub fn choose(food: Food?) {
 }
 
 pub fn grab(item: Item, grip: Grip, pointer: Int, pressed_at: Vector) {
-  if @hold is some(hold) and hold.pointer != pointer { return }
+  if game.is_closing or (@hold is some(hold) and hold.pointer != pointer) { return }
   @chosen = item.food
   @hold = Hold { pointer, grip, pressed_at, start: item, wanted: item, landing: item }
 }

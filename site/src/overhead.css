@@ -1,4 +1,5 @@
 svg { display: block; width: 100%; overflow: visible; user-select: none; touch-action: none; }
+svg.closing { filter: brightness(0.45); transition: filter 0.4s 0.8s; }
 text { text-anchor: middle; }
 
 .casing { fill: var(--enamel); }
@@ -18,6 +19,7 @@ text { text-anchor: middle; }
 
 .lines { fill: none; pointer-events: none; stroke-width: 1; stroke-opacity: 0.45; }
 .lines.chosen { stroke-width: 2; stroke-opacity: 0.95; }
+.closing .lines { opacity: 0; }
 .reaches { stroke: #f5b62c; }
 .blocked, .beyond { stroke: #ff5c5c; }
 .beyond { stroke-dasharray: 2 4; }

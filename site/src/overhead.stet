@@ -1,6 +1,7 @@
 // The shelf from above, with the sight lines and the shopping bags.
 import page
 import ./compass
+import ./game
 import ./hand { Grip }
 import ./item { Item, Surface, left_bag, right_bag, shelf }
 import ./piece { Piece }
@@ -42,6 +43,7 @@ pub view Overhead() {
 
   <svg
     id="overhead"
+    class.closing={game.is_closing}
     viewBox="{frame.left} {frame.back} {frame.width()} {frame.depth()}"
     role="group"
     aria-label="The shelf from above"
@@ -65,6 +67,7 @@ pub view Overhead() {
       <Piece
         status={status}
         is_chosen={hand.chosen == status.item.food}
+        is_leaving={game.is_closing and status.is_due and status.is_fine()}
         tabindex="0"
         on.focus={hand.choose(status.item.food)}
         on.pointerdown={press(event, status.item, :body)}

@@ -15,3 +15,5 @@ text { text-anchor: middle; }
 .label-edge { stroke: var(--ink); stroke-width: 12; }
 .unseen .label-edge { stroke: var(--bad); stroke-width: 14; }
 .unseen .dish { fill: #aab4c8d0; }
+
+.leaving { translate: 0 380px; opacity: 0; transition: translate 1s ease-in, opacity 0.3s 0.7s; }

@@ -4,12 +4,13 @@ import ./item { Item }
 import ./shapes { points }
 import ./survey { Status }
 
-pub view Piece(status: Status, is_chosen: Bool, ...g) {
+pub view Piece(status: Status, is_chosen: Bool, is_leaving: Bool, ...g) {
   live item = status.item
 
   <g
     class="piece"
     class.chosen={is_chosen}
+    class.leaving={is_leaving}
     class.unseen={status.is_hidden()}
     id="piece-{@item.food.name}"
     role="button"

@@ -1,6 +1,6 @@
 // Short ways for page tests to open a scene and play it.
 import json
-import test_tabs { BrowserTab, css, open_blank_tab }
+import test_tabs { BrowserTab, css, open_blank_tab, wait }
 import ./food { Food }
 import ./item { Item }
 import ./samples { fridge_of }
@@ -37,4 +37,11 @@ pub fn piece(food: Food) -> Text { css("#piece-{food.name}") }
 pub fn place_of(tab: BrowserTab, food: Food) -> Text {
   transform = tab.attribute(css("#piece-{food.name} .lid"), "transform") else ""
   transform.replace("translate(", "").replace("rotate(", "").replace(")", "")
+}
+
+// Closes the door on whatever is in the bags, and waits for the report.
+pub fn sleep_on_it(tab: BrowserTab) {
+  tab.click("Close the door")
+  if tab.is_visible("Close it anyway") { tab.click("Close it anyway") }
+  wait(2s)
 }

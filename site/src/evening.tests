@@ -1,0 +1,77 @@
+import test_tabs { css, open_tab, wait }
+import ./player { open_with, piece, place_of, sleep_on_it }
+import ./samples { at }
+
+with test_tabs
+
+test "the night goes as the note said it would" {
+  tab = open_with([
+    at(:soup, 80, 270, due: 0),
+    at(:milk, 300, 200),
+    at(:butter, 300, 100, age: 2),
+    at(:cake, 520, 60, due: 0),
+    at(:pesto, 560, 300),
+    at(:bacon, 180, 40, heading: 12),
+    at(:jam, 100, 640),
+  ])
+  expect tab.texts(css("#seen")) == ["4 of 7 labels in sight"]
+  expect tab.texts(css("#tonight .words"))
+    == ["Soup slides straight out", "Cake blocked by the pesto"]
+  expect tab.texts(css(".lane")) == ["clear", "blocked"]
+  expect tab.texts(css("#overlooked .words"))
+    == ["Butter hidden behind the milk", "Bacon turned away", "Jam still in the bag"]
+  expect tab.texts(css("#forecast")) == ["Closing now costs 29 points."]
+
+  sleep_on_it(tab)
+  expect tab.texts(css("dialog .when, dialog h2")) == ["Monday night", "Were those footsteps?"]
+  expect tab.texts(css(".news p")) == [
+    "Soup: slid out for dinner.",
+    "Bacon: grew fur (1 of 3).",
+    "Cake: couldn't slide out for dinner.",
+    "Jam: spoiled in the bag.",
+    "Butter: got so furry that it walked out.",
+  ]
+  expect tab.texts(css(".news b")) == ["✓", "−2", "−5", "−10", "−12"]
+
+  tab.click("Open the door on Tuesday")
+  expect tab.count(css("#piece-soup, #piece-butter, #piece-jam")) == 0
+  tab.focus(piece(:cake))
+  expect tab.texts(css("#chosen small")) == ["Overdue since Monday · 12 cm tall · fresh"]
+  tab.focus(piece(:bacon))
+  expect tab.texts(css("#chosen small")) == ["Keeps all week · 5 cm tall · 1 night of fur"]
+}
+
+test "the door stays open for someone who forgot the shopping" {
+  tab = open_with([at(:jam, 100, 640), at(:milk, 500, 640)])
+  tab.click("Close the door")
+  expect tab.is_visible("Leave the jam and milk out all night?")
+  tab.click("Keep packing")
+  wait(3s)
+  expect tab.texts(css(".note h2")) == ["Monday"]
+}
+
+test "closing the door twice passes one night, and nothing can be moved or undone across it" {
+  tab = open_with([at(:milk, 300, 200)])
+  tab.focus(piece(:milk))
+  tab.click("Turn clockwise")
+  expect tab.texts(css("#forecast")) == ["All set for the night."]
+  tab.click("Close the door")
+  tab.click("Close the door")
+  tab.focus(piece(:milk))
+  tab.click("Turn clockwise")
+  expect tab.is_disabled("Undo")
+  wait(5s)
+  tab.click("Open the door on Tuesday")
+  expect place_of(tab, :milk) == "300 200 15" and tab.is_disabled("Undo")
+}
+
+test "two tabs that close the door together pass one night" {
+  tab = open_with([at(:milk, 300, 200)])
+  other = open_tab("/")
+  tab.click("Close the door")
+  wait(200ms)
+  other.click("Close the door")
+  wait(5s)
+  other.reload()
+  expect other.texts(css(".note h2")) == ["Tuesday"]
+}
