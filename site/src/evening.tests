@@ -75,3 +75,13 @@ test "two tabs that close the door together pass one night" {
   other.reload()
   expect other.texts(css(".note h2")) == ["Tuesday"]
 }
+
+test "both pictures show fur on hidden food alone, then eyes, and then a gap" {
+  tab = open_with([at(:chicken, 300, 100, heading: 12), at(:wine, 500, 100)])
+  for (coats, eyes) in [(2, 0), (2, 4), (0, 0)] {
+    sleep_on_it(tab)
+    tab.press("escape")
+    expect tab.count(css("#piece-chicken .fur, .packet[data-food=chicken] .fur")) == coats
+    expect tab.count(css(".fur")) == coats and tab.count(css(".eye")) == eyes
+  }
+}

@@ -1,12 +1,14 @@
 // One item, from the door. Nothing but fur is drawn outside the shape that the rules give it, so
 // whatever looks covered is covered.
 import ./food { Pack }
+import ./fur { Fur }
 import ./item { Item }
 import ./perspective { level, project, wall }
 import ./shapes { Vector, points }
 
 pub view Packet(item: Item, is_chosen: Bool, ...g) {
   live height = item.food.pack.height
+  live center = Vector.at(item.center)
   live side = perspective.near_side(item)
   live outline = wall(@side, 0, @height)
   live top = level(shapes.rim(item), @height)
@@ -19,6 +21,12 @@ pub view Packet(item: Item, is_chosen: Bool, ...g) {
     <Trim pack={item.food.pack} side={@side}/>
     <Label item={item}/>
     <Shading item={item} side={@side}/>
+    <Fur
+      item={item}
+      outline={@outline}
+      face={project(@center, @height)}
+      scale={perspective.scale_at(@center) * 1.2}
+    />
   </g>
 }
 

@@ -1,7 +1,8 @@
 // One item, from above.
 import ./compass
+import ./fur { Fur }
 import ./item { Item }
-import ./shapes { points }
+import ./shapes { Vector, points }
 import ./survey { Status }
 
 pub view Piece(status: Status, is_chosen: Bool, is_leaving: Bool, ...g) {
@@ -18,6 +19,7 @@ pub view Piece(status: Status, is_chosen: Bool, is_leaving: Bool, ...g) {
     ...
   >
     <Lid item={@item}/>
+    <Fur item={@item} outline={shapes.rim(@item)} face={Vector.at(@item.center.moved(0, -27))}/>
     <polyline class="label-edge" points={points(shapes.label_strip(@item))}/>
     <polyline class="label" points={points(shapes.label_strip(@item))}/>
     <g class="caption" transform="translate({@item.center.x} {@item.center.y})">
