@@ -1,4 +1,5 @@
 import widgets/dialog
+import widgets/toasts
 import ./checklist { Checklist }
 import ./doorway { Doorway }
 import ./evening
@@ -14,5 +15,6 @@ view Page() {
     <section class="note"><Checklist/></section>
     <evening.Report/>
     <dialog.ConfirmDialog/>
+    <toasts.ToastList/>
   </main>
 }

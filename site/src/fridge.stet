@@ -73,3 +73,7 @@ pub fn Fridge.with_ages(self, age_of: fn(Item) -> Age?) -> Fridge {
 
   Fridge { items }
 }
+
+pub fn Fridge.without(self, food: Food) -> Fridge {
+  @with_ages(item => if item.food == food { none } else { item.age })
+}

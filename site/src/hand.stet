@@ -1,8 +1,10 @@
 // What the player has chosen, or is holding. A drag changes the game only when it's let go, so one
 // that's interrupted leaves nothing behind.
+import widgets/toasts
 import ./compass { Heading, degrees_per_notch }
 import ./food { Food }
 import ./game
+import ./hint
 import ./item { Item }
 import ./placing
 import ./shapes { Vector }
@@ -107,4 +109,15 @@ pub fn nudge(toward: Heading, stride: Int) {
   if @hold is not none { return }
   item = @chosen_status?.item else return
   game.place(placing.nudged(game.week.fridge, item, toward, stride) else return)
+}
+
+pub fn take_hint() {
+  if game.is_closing { return }
+  put_back()
+  if hint.suggest(game.week.fridge, game.week.today()) is some(moved) {
+    @chosen = moved.food
+    game.place(moved)
+  } else {
+    toasts.show("I'm stumped. Try moving a few things to the bags, and repacking.")
+  }
 }

@@ -82,3 +82,23 @@ test "the front view paints near things last, follows a drag, and chooses what's
   tab.click(css(".packet[data-food=bacon]"))
   expect tab.texts(css("#chosen strong")) == ["Bacon: turned away"]
 }
+
+test "a hint makes one move, which can be undone" {
+  tab = open_with([at(:milk, 100, 640)])
+  tab.click("Hint")
+  expect tab.texts(css("#chosen strong")) == ["Milk: in sight"] and tab.is_disabled("Hint")
+  tab.click("Undo")
+  expect place_of(tab, :milk) == "100 640 0"
+}
+
+test "a hint owns up when nothing helps, as with five wide dinners" {
+  tab = open_with([
+    at(:lasagna, 74, 290, due: 0),
+    at(:curry, 224, 290, due: 0),
+    at(:tacos, 374, 290, due: 0),
+    at(:chicken, 524, 290, due: 0),
+    at(:cake, 300, 60, due: 0),
+  ])
+  tab.click("Hint")
+  expect tab.has_text(css(".toast"), "I'm stumped") and tab.is_disabled("Undo")
+}

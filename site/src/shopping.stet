@@ -7,11 +7,18 @@ import ./fridge { Fridge }
 import ./item { Day, Item, days_in_week, left_bag, right_bag, shelf }
 import ./placing
 
-// `stocked` counts what's on the shelf to begin with. `bought` and `eaten` are for each day.
-pub table Household | title: Str   | blurb: Str          | stocked: Int | bought: Int | eaten: Int {
-  solo              | "Just me"    | "Room to breathe"   | 6            | 2           | 1
-  roommates         | "Roommates"  | "Snug by Friday"    | 7            | 3           | 2
-  family            | "Full house" | "Every inch counts" | 8            | 4           | 3
+// `stocked` counts what's on the shelf to begin with, and `eaten` what's due each night.
+pub table Household | title: Str   | blurb: Str         | stocked: Int | eaten: Int {
+  solo              | "Just me"    | "Room to breathe"  | 4            | 1
+  roommates         | "Roommates"  | "Snug by Friday"   | 6            | 2
+  family            | "Full house" | "Every gap counts" | 7            | 3
+}
+
+// How many things come home on each day.
+pub table bought(household: Household) -> [Int; days_in_week] {
+  :solo      => [2, 1, 2, 1, 2, 1, 2]
+  :roommates => [2, 3, 2, 3, 3, 2, 3]
+  :family    => [3, 4, 3, 4, 4, 3, 4]
 }
 
 pub Household is Json
@@ -35,7 +42,7 @@ fn deal(household: Household, edit rng: Rng) -> List<Purchase> {
   var purchases = List<Purchase>()
   for round, dish in dishes {
     arrives = Day.of(round - 1)
-    count = if arrives is none { household.stocked } else { household.bought }
+    count = if arrives is some(day) { bought(household)[day] } else { household.stocked }
     purchases.push(Purchase { food: dish, arrives })
     for _ in 1..count {
       purchases.push(Purchase { food: others.pop() else panic("the shop has run out"), arrives })

@@ -48,12 +48,17 @@ pub fn Status.verdict(self) -> Text {
 
 fn Status.why_hidden(self) -> Text {
   if @lines.count(line => line.ending != :turned_away) < sight.lines_needed { return "turned away" }
-  var screens = List<Food>()
+  "hidden behind {listed(@screens())}"
+}
+
+// The foods that stop any of this one's sight lines.
+pub fn Status.screens(self) -> List<Food> {
+  var found = List<Food>()
   for line in @lines {
-    if line.ending is :blocked(food, _) and not screens.has(food) { screens.push(food) }
+    if line.ending is :blocked(food, _) and not found.has(food) { found.push(food) }
   }
 
-  "hidden behind {listed(screens)}"
+  found
 }
 
 // Such as "the milk, jam and butter".

@@ -35,6 +35,9 @@ pub view Toolbar(...div) {
     <button disabled={not game.can_undo} on.click={game.undo_move()}>
       <Icon name={icons.undo_2}/>"Undo"
     </button>
+    <button disabled={hand.statuses.all(status => status.is_fine())} on.click={hand.take_hint()}>
+      <Icon name={icons.lightbulb}/>"Hint"
+    </button>
   </div>
 }
 

@@ -9,7 +9,7 @@ test "all the shopping arrives on its day, fresh and in the bags" (
   for day in 0..7 {
     expect week.today() == day and not week.is_over()
     bagged = week.fridge.bagged()
-    expect bagged.size == household.bought
+    expect bagged.size == shopping.bought(household)[day]
     expect bagged.all(item => item.age == 0 and (item.due else day) >= day)
     week.close_door()
   }

@@ -1,0 +1,104 @@
+// Suggests one good move. It tries a grid of places and looks no further ahead, so it can be
+// stumped by a shelf that a person could still sort out.
+import ./compass { Heading, Point, notches }
+import ./food { Food }
+import ./fridge { Fridge }
+import ./item { Day, Item, shelf }
+import ./lane
+import ./placing
+import ./score
+import ./sight
+import ./survey { Status }
+
+const grid_step = 20
+
+// An item in a place where it leaves less trouble than there is now, if there's one to be found.
+pub fn suggest(fridge: Fridge, today: Day) -> Item? {
+  statuses = survey.statuses(fridge, today)
+  trouble_now = statuses.sum(trouble)
+  for item in suspects(statuses) {
+    rest = survey.statuses(fridge.without(item.food), today)
+    best = places_for(item, fridge)
+      .min_by(tried => (trouble_with(tried, rest, today), untidiness(tried, today)))
+    if best is some(moved) and trouble_with(moved, rest, today) < trouble_now { return moved }
+  }
+
+  none
+}
+
+fn trouble(status: Status) -> Int {
+  if status.item.is_shelved() {
+    weigh(status.is_hidden(), status.is_stuck())
+  } else {
+    score.loss_cost
+  }
+}
+
+fn weigh(is_hidden: Bool, is_stuck: Bool) -> Int {
+  (if is_hidden { score.fur_cost } else { 0 })
+    + (if is_stuck { score.missed_dinner_cost } else { 0 })
+}
+
+// The items that are in trouble or cause it. Wide ones come first, while there's room for them.
+fn suspects(statuses: [Status]) -> List<Item> {
+  culprits = statuses.filter(it => not it.is_fine()).flat_map(it => it.in_the_way + it.screens())
+  statuses
+    .filter(it => not it.is_fine() or culprits.has(it.item.food))
+    .map(it => it.item)
+    .sorted_by(item => -item.footprint().reach(item.heading))
+}
+
+fn places_for(item: Item, fridge: Fridge) -> List<Item> {
+  var centers: List<Point> = [item.center]
+  for x in 0..=shelf.width() by grid_step {
+    for y in 0..=shelf.depth() by grid_step { centers.push(Point { x, y }) }
+  }
+
+  var places = List<Item>()
+  for center in centers {
+    for heading in [facing_eye(center), compass.doorward] {
+      place = placing.pulled_onto(shelf, Item { ..item, center, heading })
+      if fridge.has_room_for(place) and not places.has(place) { places.push(place) }
+    }
+  }
+
+  places
+}
+
+fn facing_eye(center: Point) -> Heading {
+  var best = compass.doorward
+  for heading in 0..notches {
+    if sight.eye.along(heading) - center.along(heading)
+        > sight.eye.along(best) - center.along(best) {
+      best = heading
+    }
+  }
+
+  best
+}
+
+// The trouble once `added` joins the rest. This is much quicker than a new survey.
+fn trouble_with(added: Item, rest: [Status], today: Day) -> Int {
+  shelved = rest.map(it => it.item).filter(it => it.is_shelved())
+  own = weigh(
+    not sight.is_seen(added, shelved),
+    added.is_due(today) and not lane.is_clear(added, shelved),
+  )
+  own + rest.sum(status => trouble_beside(status, added))
+}
+
+fn trouble_beside(status: Status, added: Item) -> Int {
+  if not status.item.is_shelved() { return trouble(status) }
+  lines_left = status.lines.count(line => {
+    line.ending == :reaches and sight.follow(line.spot, status.item.food, [added]) == :reaches
+  })
+
+  is_stuck = status.is_stuck() or (status.is_due and lane.is_in_way(added, status.item))
+  weigh(lines_left < sight.lines_needed, is_stuck)
+}
+
+// Dinner belongs at the front and the rest at the back, with tall things off to the sides.
+fn untidiness(item: Item, today: Day) -> Int {
+  depth = if item.is_due(today) { -item.center.y } else { item.center.y }
+  depth * 100 - (item.center.x - sight.eye.x).abs() * item.food.pack.height
+}
