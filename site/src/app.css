@@ -15,6 +15,10 @@ main {
 header { grid-area: head; display: flex; flex-wrap: wrap; align-items: center; gap: 0.5rem; }
 h1 { flex: 1 1 auto; margin: 0; color: var(--paper); font-size: 1.9rem; }
 h1 span { color: var(--enamel); font-style: italic; font-weight: 400; }
+header button { border: 1px solid #45627a; background: none; color: var(--paper); }
+header button:hover { background: var(--dusk); }
+#score { margin: 0 0.75rem 0 0; color: var(--moonlight); }
+#score strong { color: var(--bulb); font-size: 1.4rem; }
 
 .board { grid-area: board; }
 .front { grid-area: front; }
@@ -54,6 +58,7 @@ h1 span { color: var(--enamel); font-style: italic; font-weight: 400; }
     padding: 0.5rem;
   }
 
-  h1 { font-size: 1.35rem; }
+  h1 { flex-basis: 100%; font-size: 1.5rem; }
+  #score { flex: 1; }
   .note { contain: none; }
 }

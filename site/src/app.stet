@@ -1,18 +1,36 @@
 import widgets/dialog
 import widgets/toasts
+import ./calendar { Calendar }
 import ./checklist { Checklist }
 import ./doorway { Doorway }
 import ./evening
+import ./game
+import ./new_week { NewWeek }
 import ./overhead { Overhead }
+import ./summary { Summary }
 import ./toolbar { Toolbar }
 
 view Page() {
+  var is_starting_over = false
+
   <main>
-    <header><h1>"Nothing Lost " <span>"in the Fridge"</span></h1></header>
+    <header>
+      <h1>"Nothing Lost " <span>"in the Fridge"</span></h1>
+      <p id="score">"Score " <strong>{game.points}</strong></p>
+      <button on.click={@is_starting_over = true}>"New week"</button>
+    </header>
     <div class="front"><Doorway/></div>
     <div class="board"><Overhead/></div>
-    <Toolbar class="tools"/>
-    <section class="note"><Checklist/></section>
+    if not game.week.is_over() { <Toolbar class="tools"/> }
+    <section class="note">
+      <Calendar/>
+      if game.week.is_over() {
+        <Summary on.new_week={@is_starting_over = true}/>
+      } else {
+        <Checklist/>
+      }
+    </section>
+    if @is_starting_over { <NewWeek on.close={@is_starting_over = false}/> }
     <evening.Report/>
     <dialog.ConfirmDialog/>
     <toasts.ToastList/>

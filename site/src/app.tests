@@ -1,8 +1,76 @@
-import test_tabs { css, open_tab }
+import test_tabs { css, open_tab, wait }
+import ./player { open_with, sleep_on_it }
+import ./samples { at }
 
-test "Monday starts with a stocked shelf and the day's shopping" with test_tabs {
+with test_tabs
+
+test "Monday starts with a stocked shelf and the day's shopping" {
   tab = open_tab("/")
   expect tab.count(css(".piece")) == 8
   expect tab.count(css(".piece[aria-label$='still in the bag']")) == 2
   expect tab.count(css(".spot")) == 6 * 5
+}
+
+test "the calendar marks today, lists its dinner, and keeps each night's cost" {
+  tab = open_tab("/")
+  tonight = tab.texts(css("#tonight strong")).map(name => name.lower_ascii()).join(", ")
+  expect tab.name_of(css("[aria-current=date] .dinner")) == tonight
+  while tab.is_enabled("Hint") { tab.click("Hint") }
+  sleep_on_it(tab)
+  expect tab.texts(css("dialog h2")) == ["Nothing lost"]
+  tab.click("Open the door on Tuesday")
+  expect tab.texts(css(".day")) == ["Mon ✓", "Tue", "Wed", "Thu", "Fri", "Sat", "Sun"]
+  expect tab.texts(css("[aria-current=date] .day")) == ["Tue"]
+}
+
+// Each night, the butter's fur costs 2 and the blocked cake 5. Sunday's two purchases spoil,
+// for 20.
+test "the week ends with its totals, and can be replayed" {
+  tab = open_with(
+    [at(:soup, 80, 270, due: 5), at(:cake, 300, 60, due: 5), at(:butter, 300, 300, heading: 12)],
+    day: 5,
+  )
+  sleep_on_it(tab)
+  tab.click("Open the door on Sunday")
+  expect tab.texts(css("#score")) == ["Score 93"]
+  sleep_on_it(tab)
+  tab.click("See how the week went")
+  expect tab.texts(css(".day"))[5..] == ["Sat −7", "Sun −27"]
+  expect tab.texts(css(".summary dd")) == ["66", "1", "2", "2", "2"]
+  expect tab.name_of(css(".stars")) == "1 of 3 stars" and not tab.is_visible("Close the door")
+  tab.click("Replay this week")
+  expect tab.texts(css("#score, .note h2")) == ["Score 100", "Monday"]
+}
+
+test "the best score is kept, whether this week beats it or not" {
+  (before, after) = each((50, 81), (95, 95))
+  tab = open_with(
+    [at(:soup, 80, 270, heading: 12, due: 6), at(:butter, 300, 300, heading: 12, age: 2)],
+    day: 6,
+  )
+  tab.store(:local, "best", "[[\"solo\",{before}]]")
+  sleep_on_it(tab)
+  tab.reload()
+  expect tab.texts(css(".summary dd")) == ["81", "0", "1", "2", "1"]
+  tab.click("Play another week")
+  expect tab.texts(css(".best")) == ["Best: {after}"] and tab.count(css("#solo .best")) == 1
+}
+
+test "a new week that's started while the door is closing begins on Monday" {
+  tab = open_with([at(:milk, 300, 200)], day: 3)
+  tab.click("New week")
+  tab.click("Cancel")
+  expect tab.texts(css(".note h2")) == ["Thursday"]
+  tab.click("Close the door")
+  tab.click("New week")
+  tab.click(css("#family"))
+  wait(3s)
+  expect tab.texts(css("h2")) == ["Monday"] and tab.count(css(".piece")) == 10
+}
+
+test "a damaged save gives a fresh week" {
+  tab = open_with([at(:milk, 300, 200)], day: 3)
+  tab.store(:local, "week", "mold")
+  tab.reload()
+  expect tab.texts(css(".note h2")) == ["Monday"]
 }

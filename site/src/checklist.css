@@ -14,7 +14,7 @@ h3 { color: #6b6247; font: 700 0.72rem/2 var(--font-sans); letter-spacing: 0.08e
 }
 
 ul { padding: 0; list-style: none; }
-li button { display: flex; align-items: baseline; gap: 0.45rem; width: 100%; padding: 0.2rem 0; line-height: 1.25; text-align: start; outline-offset: -2px; }
+li button { display: flex; align-items: baseline; justify-content: start; gap: 0.45rem; width: 100%; padding: 0.2rem 0; line-height: 1.25; text-align: start; outline-offset: -2px; }
 li strong { color: var(--ink); }
 li:hover strong { text-decoration: underline; }
 .words, #forecast { color: #b3202f; }

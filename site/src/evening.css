@@ -5,6 +5,4 @@ h2 { margin: 0; font-size: 1.6rem; }
 .news li { display: flex; align-items: center; gap: 0.7rem; margin: 0; }
 .news p { flex: 1; margin: 0; }
 .picture { font-size: 1.6rem; }
-b { color: var(--good); }
-b.slip { color: var(--bad); }
 button { width: 100%; min-height: 2.75rem; }

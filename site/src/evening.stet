@@ -1,5 +1,6 @@
 // Closing the door, and the report that's waiting in the morning.
 import widgets/dialog
+import ./calendar { Mark }
 import ./game
 import ./hand
 import ./item { walking_age }
@@ -42,13 +43,10 @@ pub view Report() {
     <h2>{headline(outcomes)}</h2>
     <ul class="news">
       for outcome in news {
-        cost = score.cost(outcome)
         <li>
           <span class="picture" aria-hidden="true">{outcome.food.picture}</span>
           <p><strong>"{outcome.food.title}: "</strong>{story(outcome)}</p>
-          <b class.slip={cost > 0}>
-            if cost > 0 { "−{cost}" } else { "✓" }
-          </b>
+          <Mark cost={score.cost(outcome)}/>
         </li>
       }
     </ul>

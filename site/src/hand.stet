@@ -51,7 +51,8 @@ pub fn choose(food: Food?) {
 }
 
 pub fn grab(item: Item, grip: Grip, pointer: Int, pressed_at: Vector) {
-  if game.is_closing or (@hold is some(hold) and hold.pointer != pointer) { return }
+  if game.is_closing or game.week.is_over() { return }
+  if @hold is some(hold) and hold.pointer != pointer { return }
   @chosen = item.food
   @hold = Hold { pointer, grip, pressed_at, start: item, wanted: item, landing: item }
 }

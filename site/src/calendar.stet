@@ -1,0 +1,32 @@
+// The week's dinners, with a mark for each night that has passed.
+import ./game
+import ./score
+import ./week { day_names }
+
+pub view Calendar() {
+  live plan = game.week.plan()
+
+  <ol aria-label="This week's dinners">
+    for day, name in day_names key day {
+      dinner = @plan.filter(it => it.due == day).map(it => it.food)
+      <li aria-current={if day == game.week.nights.size { "date" } else { "false" }}>
+        <span class="day">
+          {name.first_bytes(3)}
+          if game.week.nights.get(day) is some(outcomes) {
+            " "
+            <Mark cost={outcomes.sum(score.cost)}/>
+          }
+        </span>
+        <span class="dinner" role="img" aria-label={dinner.map(food => food.name).join(", ")}>
+          {dinner.map(food => food.picture).join("")}
+        </span>
+      </li>
+    }
+  </ol>
+}
+
+pub view Mark(cost: Int) {
+  <b class.slip={cost > 0}>
+    if cost > 0 { "−{cost}" } else { "✓" }
+  </b>
+}
