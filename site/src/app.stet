@@ -5,6 +5,8 @@ import ./checklist { Checklist }
 import ./doorway { Doorway }
 import ./evening
 import ./game
+import ./help { Help }
+import ./keys
 import ./new_week { NewWeek }
 import ./overhead { Overhead }
 import ./summary { Summary }
@@ -12,11 +14,13 @@ import ./toolbar { Toolbar }
 
 view Page() {
   var is_starting_over = false
+  var shows_help = false
 
-  <main>
+  <main on.keydown={keys.press(event)}>
     <header>
       <h1>"Nothing Lost " <span>"in the Fridge"</span></h1>
       <p id="score">"Score " <strong>{game.points}</strong></p>
+      <button on.click={@shows_help = true}>"How to play"</button>
       <button on.click={@is_starting_over = true}>"New week"</button>
     </header>
     <div class="front"><Doorway/></div>
@@ -31,6 +35,7 @@ view Page() {
       }
     </section>
     if @is_starting_over { <NewWeek on.close={@is_starting_over = false}/> }
+    if @shows_help { <Help on.close={@shows_help = false}/> }
     <evening.Report/>
     <dialog.ConfirmDialog/>
     <toasts.ToastList/>

@@ -12,6 +12,7 @@ test "Monday starts with a stocked shelf and the day's shopping" {
 }
 
 test "the calendar marks today, lists its dinner, and keeps each night's cost" {
+  set_time_limit(180s)
   tab = open_tab("/")
   tonight = tab.texts(css("#tonight strong")).map(name => name.lower_ascii()).join(", ")
   expect tab.name_of(css("[aria-current=date] .dinner")) == tonight

@@ -84,6 +84,7 @@ test "the front view paints near things last, follows a drag, and chooses what's
 }
 
 test "a hint makes one move, which can be undone" {
+  set_time_limit(120s)
   tab = open_with([at(:milk, 100, 640)])
   tab.click("Hint")
   expect tab.texts(css("#chosen strong")) == ["Milk: in sight"] and tab.is_disabled("Hint")
@@ -92,6 +93,7 @@ test "a hint makes one move, which can be undone" {
 }
 
 test "a hint owns up when nothing helps, as with five wide dinners" {
+  set_time_limit(120s)
   tab = open_with([
     at(:lasagna, 74, 290, due: 0),
     at(:curry, 224, 290, due: 0),

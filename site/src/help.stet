@@ -1,0 +1,35 @@
+import widgets/dialog
+import widgets/shortcuts
+import ./keys
+import ./score
+
+pub view Help(on.close) {
+  <dialog.Dialog class="help" aria-label="The rules" on.close={on.close()}>
+    <h2 tabindex="-1" autofocus>"Keep a shelf for a week"</h2>
+    <p>
+      <strong>"Pack. "</strong>
+      "Drag the shopping onto the shelf. Turn a chosen item by its yellow knob, or with the wheel."
+    </p>
+    <p>
+      <strong>"Show every label. "</strong>
+      "A label is a white strip with five dots, and three must be green for it to count as seen. "
+      "Sight lines can pass over low things, so tall ones do best at the back."
+    </p>
+    <p>
+      <strong>"Clear a lane for dinner. "</strong>
+      "Food that's due tonight is eaten only if it's seen and can slide straight out."
+    </p>
+    <p>
+      <strong>"Close the door. "</strong>
+      "Hidden food grows a coat of fur each night, and walks out with its third. "
+      "You start with {score.full_marks} points. A coat of fur costs {score.fur_cost}, "
+      "a missed dinner {score.missed_dinner_cost}, and food that walks out or is left in a bag {score.loss_cost}."
+    </p>
+    <details>
+      <summary>"Playing by keyboard"</summary>
+      <p>"Choose an item with Tab."</p>
+      <shortcuts.Sheet commands={keys.commands}/>
+    </details>
+    <button class="primary" on.click={on.close()}>"Back to the fridge"</button>
+  </dialog.Dialog>
+}

@@ -1,0 +1,35 @@
+// Playing by keyboard. Tab chooses an item, and these keys act on it.
+import widgets/shortcuts { Command }
+import ./compass { Heading }
+import ./game
+import ./hand
+
+pub type Action = nudge(Heading) | turn(Int) | undo | let_go
+
+// How far an arrow key moves an item, in millimeters.
+const stride = 8
+
+pub const commands = [
+  Command { id: Action.nudge(compass.leftward), label: "Slide left", keys: "left" },
+  Command { id: Action.nudge(compass.rightward), label: "Slide right", keys: "right" },
+  Command { id: Action.nudge(compass.backward), label: "Slide back", keys: "up" },
+  Command { id: Action.nudge(compass.doorward), label: "Slide forward", keys: "down" },
+  Command { id: Action.turn(-1), label: "Turn counterclockwise", keys: "q" },
+  Command { id: Action.turn(1), label: "Turn clockwise", keys: "e" },
+  Command { id: Action.let_go, label: "Cancel a drag", keys: "escape" },
+  Command { id: Action.undo, label: "Undo", keys: "mod+z" },
+]
+
+var listener = shortcuts.Listener()
+
+// While nothing is chosen, the arrow keys are left to scroll the page.
+live available = commands.filter(command => hand.chosen_status is not none or command.id == :undo)
+
+pub fn press(event: KeyEvent) {
+  match @listener.press(event, @available) else return {
+    :nudge(toward) => hand.nudge(toward, stride)
+    :turn(clockwise) => hand.turn(clockwise)
+    :undo => game.undo_move()
+    :let_go => if hand.hold is none { hand.choose(none) } else { hand.put_back() }
+  }
+}
