@@ -17,9 +17,11 @@
   --radius: 12px;
   --font-sans: ui-rounded, "Nunito", "Segoe UI", "Helvetica Neue", Arial, sans-serif;
   --font-heading: Georgia, "Times New Roman", serif;
+  --font-size: 15px;
 }
 
 html, body { background: var(--night); }
+h2 { font-family: var(--font-heading); }
 dialog { background: var(--paper); color: var(--ink); }
 
 @media (prefers-reduced-motion: reduce) {

@@ -10,6 +10,6 @@ svg { display: block; width: 100%; user-select: none; }
 .bulb { fill: #fffef6; stroke: #ffe9a0; stroke-width: 3; }
 
 .door { transform-origin: 318px 0; animation: swing 0.6s ease-in 0.4s backwards; }
-.door text { fill: #17594f; font: italic 40px var(--font-heading); text-anchor: middle; }
+.door .casing { stroke: #4f9c8c; stroke-width: 2; }
 .handle { fill: #f4f8f8; stroke: #4f9c8c; stroke-width: 2; }
 @keyframes swing { from { transform: scaleX(0); } }

@@ -1,4 +1,5 @@
 // What a hungry person sees on opening the door.
+import ./evening
 import ./game
 import ./hand
 import ./item { shelf }
@@ -22,16 +23,19 @@ pub view Doorway() {
     for item in @items {
       <Packet item={item} is_chosen={hand.chosen == item.food} on.click={hand.choose(item.food)}/>
     }
-    if game.is_closing { <Door/> }
+    if game.is_closing or evening.shows_report { <Doors/> }
   </svg>
 }
 
-view Door() {
-  <g class="door">
-    <rect class="casing" x="-318" y="-108" width="636" height="268" rx="24"/>
-    <rect class="handle" x="-282" y="-50" width="18" height="150" rx="9"/>
-    <text y="38">"Good night"</text>
-  </g>
+view Doors() {
+  for side in [-1, 1] {
+    <g transform="scale({side} 1)">
+      <g class="door">
+        <path class="casing" d="M0-108H294a24 24 0 0 1 24 24V136a24 24 0 0 1-24 24H0Z"/>
+        <rect class="handle" x="22" y="-50" width="16" height="150" rx="8"/>
+      </g>
+    </g>
+  }
 }
 
 view Interior() {

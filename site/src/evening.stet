@@ -9,7 +9,7 @@ import ./score
 import ./survey
 import ./week { day_names }
 
-var shows_report = false
+pub var shows_report = false
 
 pub action close_door() {
   skip if running

@@ -7,7 +7,7 @@ import ./shopping { Household }
 import ./week { Week }
 
 // Everyone starts with the same week, whose shelf shows each kind of trouble.
-const first_seed = 1
+const first_seed = 278
 
 // Nothing can be moved while the door is swinging shut.
 pub var is_closing = false

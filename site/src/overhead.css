@@ -2,14 +2,7 @@ svg { display: block; width: 100%; overflow: visible; user-select: none; touch-a
 svg.closing { filter: brightness(0.45); transition: filter 0.4s 0.8s; }
 text { text-anchor: middle; }
 
-.casing { fill: var(--enamel); }
-.liner { fill: #fff; }
-.glass { fill: #fff6d6; }
-.rib { stroke: #f0e2b2; stroke-width: 2; }
 .shadows { fill: #33507a; opacity: 0.3; }
-
-.bag rect { fill: #8a6641; stroke: #c69c68; stroke-width: 6; }
-.bag path { fill: none; stroke: #735233; stroke-width: 2; }
 
 .lane { --tone: var(--good); }
 .lane.stuck { --tone: var(--bad); }
@@ -30,7 +23,3 @@ text { text-anchor: middle; }
 .knob { cursor: grab; }
 .knob path, .cap { fill: none; stroke: var(--ink); stroke-width: 2; stroke-linecap: round; }
 .cap { fill: var(--bulb); }
-
-.shoulders { fill: #ee7d62; }
-.skin { fill: #dba57c; }
-.hair { fill: #4b3026; }

@@ -5,6 +5,7 @@ import ./game
 import ./hand { Grip }
 import ./item { Item, Surface, left_bag, right_bag, shelf }
 import ./piece { Piece }
+import ./scenery { Bag, Cabinet, Onlooker }
 import ./shapes { Vector, eye, points }
 import ./sight { Line }
 import ./survey { Status }
@@ -113,31 +114,6 @@ view Knob(item: Item) {
   </g>
 }
 
-view Cabinet() {
-  <defs>
-    <clipPath id="shelf-edge"><rect width={shelf.right} height={shelf.front}/></clipPath>
-    <linearGradient id="spill" x2="0" y2="1">
-      <stop stop-color="#ffefb8" stop-opacity="0.42"/>
-      <stop offset="1" stop-color="#ffefb8" stop-opacity="0.04"/>
-    </linearGradient>
-    <pattern id="ribs" width="20" height="20" patternUnits="userSpaceOnUse">
-      <path class="rib" d="M10 0V20"/>
-    </pattern>
-  </defs>
-  <polygon fill="url(#spill)" points="0,{shelf.front} {shelf.right},{shelf.front} {eye.svg()}"/>
-  <path class="casing" d="M-28 346V4a32 32 0 0 1 32-32H596a32 32 0 0 1 32 32V346Z"/>
-  <path class="liner" d="M-9 346V0a9 9 0 0 1 9-9H600a9 9 0 0 1 9 9V346Z"/>
-  <rect class="glass" width={shelf.right} height={shelf.front}/>
-  <rect fill="url(#ribs)" width={shelf.right} height={shelf.front}/>
-}
-
-view Bag(bag: Surface) {
-  <g class="bag" transform="translate({bag.left} {bag.back})" aria-hidden="true">
-    <rect x="-3" y="-3" width={bag.width() + 6} height={bag.depth() + 6} rx="8"/>
-    <path d="M0 0l20 20H{bag.width() - 20}l20-20m-20 20V{bag.depth() - 20}l20 20m-20-20H20l-20 20m20-20V20"/>
-  </g>
-}
-
 // The strip of shelf that tonight's food sweeps on its way out.
 view Lane(status: Status) {
   live rim = shapes.rim(status.item)
@@ -166,17 +142,4 @@ view SightLine(line: Line) {
     :turned_away => {}
   }
   <circle class="spot" class.lit={line.ending == :reaches} cx={@spot.x} cy={@spot.y} r="3.2"/>
-}
-
-view Onlooker() {
-  <g class="onlooker" transform="translate({eye.svg()})">
-    <ellipse class="shoulders" cy="44" rx="43" ry="21"/>
-    <ellipse class="skin" cy="26" rx="32" ry="7"/>
-    <circle class="skin" cy="25" r="27"/>
-    <path class="hair" d="M-27 22q9 4 15-3q12 8 24 0q6 7 15 3a27.5 29 0 1 1-54 0"/>
-    for x in [-9, 9] {
-      <circle fill="white" cx={x} cy="5" r="8"/>
-      <circle fill="#1d2b36" cx={x} cy="1.5" r="3.8"/>
-    }
-  </g>
 }

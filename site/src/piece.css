@@ -3,7 +3,7 @@ text { text-anchor: middle; }
 .piece { cursor: grab; outline: none; }
 .piece:active { cursor: grabbing; }
 .piece:hover .body { stroke: var(--ink); }
-.piece.chosen .body { stroke: var(--ink); stroke-width: 3.5; filter: drop-shadow(0 0 6px #ffbf1f); }
+.piece:is(.chosen, :focus-visible) .body { stroke: var(--ink); stroke-width: 3.5; filter: drop-shadow(0 0 6px #ffbf1f); }
 
 .body { stroke: #1d2b3670; stroke-width: 1.5; }
 .dish { fill: #ffffff9e; }

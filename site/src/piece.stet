@@ -23,8 +23,8 @@ pub view Piece(status: Status, is_chosen: Bool, is_leaving: Bool, ...g) {
     <polyline class="label-edge" points={points(shapes.label_strip(@item))}/>
     <polyline class="label" points={points(shapes.label_strip(@item))}/>
     <g class="caption" transform="translate({@item.center.x} {@item.center.y})">
-      <text class="picture" y="1">{@item.food.picture}</text>
-      <text class="name" y="16">{@item.food.title}</text>
+      <text class="picture" y="-1">{@item.food.picture}</text>
+      <text class="name" y="14">{@item.food.title}</text>
     </g>
   </g>
 }
