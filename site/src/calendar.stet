@@ -4,11 +4,11 @@ import ./score
 import ./week { day_names }
 
 pub view Calendar() {
-  live plan = game.week.plan()
+  live dinners = game.week.dinners()
 
   <ol aria-label="This week's dinners">
     for day, name in day_names key day {
-      dinner = @plan.filter(it => it.due == day).map(it => it.food)
+      dinner = @dinners[day]
       <li aria-current={if day == game.week.nights.size { "date" } else { "false" }}>
         <span class="day">
           {name.first_bytes(3)}

@@ -85,3 +85,9 @@ test "both pictures show fur on hidden food alone, then eyes, and then a gap" {
     expect tab.count(css(".fur")) == coats and tab.count(css(".eye")) == eyes
   }
 }
+
+test "a dinner that would be forgotten is flagged, even though its lane is empty" {
+  tab = open_with([at(:soup, 80, 270, due: 0), at(:pie, 300, 200, heading: 12, due: 0)])
+  expect tab.texts(css(".lane")) == ["clear", "unseen"]
+  expect tab.count(css(".alarm")) == 1 and tab.count(css("#piece-pie .alarm")) == 1
+}

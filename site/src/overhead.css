@@ -2,12 +2,12 @@ svg { display: block; width: 100%; overflow: visible; user-select: none; touch-a
 svg.closing { filter: brightness(0.45); transition: filter 0.4s 0.8s; }
 text { text-anchor: middle; }
 
-.shadows { fill: #33507a; opacity: 0.3; }
+.shadows { fill: #3a62b0; opacity: 0.24; }
 
 .lane { --tone: var(--good); }
-.lane.stuck { --tone: var(--bad); }
+.lane.missed { --tone: var(--bad); }
 .lane path { fill: var(--tone); fill-opacity: 0.3; stroke: var(--tone); stroke-width: 2; }
-.lane.stuck path { stroke-dasharray: 7 5; }
+.lane.missed path { stroke-dasharray: 7 5; }
 .lane text { fill: #fff; font-size: 13px; font-weight: 700; }
 
 .lines { fill: none; pointer-events: none; stroke-width: 1; stroke-opacity: 0.45; }

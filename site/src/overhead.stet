@@ -120,10 +120,10 @@ view Lane(status: Status) {
   live left = @rim.min_by(corner => corner.x) else Vector {}
   live right = @rim.max_by(corner => corner.x) else Vector {}
 
-  <g class="lane" class.stuck={status.is_stuck()} data-food={status.item.food.name}>
+  <g class="lane" class.missed={not status.is_fine()} data-food={status.item.food.name}>
     <path d="M{@left.svg()}V{shelf.front + 30}L{status.item.center.x},{shelf.front + 52}L{@right.x.to_fixed(1)},{shelf.front + 30}L{@right.svg()}"/>
     <text x={status.item.center.x} y={shelf.front + 28} aria-hidden="true">
-      if status.is_stuck() { "blocked" } else { "clear" }
+      if status.is_stuck() { "blocked" } else if status.is_hidden() { "unseen" } else { "clear" }
     </text>
   </g>
 }

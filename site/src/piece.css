@@ -14,6 +14,8 @@ text { text-anchor: middle; }
 .label { stroke: #fff; stroke-width: 9; }
 .label-edge { stroke: var(--ink); stroke-width: 12; }
 .unseen .label-edge { stroke: var(--bad); stroke-width: 14; }
-.unseen .dish { fill: #aab4c8d0; }
+.unseen .dish { fill: #c3cad9e0; }
+.alarm circle { fill: var(--bad); stroke: #fff; stroke-width: 2; }
+.alarm text { fill: #fff; font-size: 16px; font-weight: 800; }
 
 .leaving { translate: 0 380px; opacity: 0; transition: translate 1s ease-in, opacity 0.3s 0.7s; }

@@ -26,6 +26,16 @@ pub view Piece(status: Status, is_chosen: Bool, is_leaving: Bool, ...g) {
       <text class="picture" y="-1">{@item.food.picture}</text>
       <text class="name" y="14">{@item.food.title}</text>
     </g>
+    if status.is_hidden() { <Alarm item={@item}/> }
+  </g>
+}
+
+// Marks hidden food by more than its color. It sits on the rim, at the top right.
+view Alarm(item: Item) {
+  live corner = shapes.rim(item, inset: 7).max_by(point => point.x - point.y) else Vector {}
+
+  <g class="alarm" transform="translate({@corner.svg()})">
+    <circle r="11"/><text y="5.5">"?"</text>
   </g>
 }
 

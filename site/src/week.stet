@@ -29,7 +29,17 @@ pub fn Week.new(household: Household, seed: u32) -> Week {
 
 pub fn Week.is_over(self) -> Bool { @nights.size == days_in_week }
 pub fn Week.today(self) -> Day { min(@nights.size, days_in_week - 1) }
-pub fn Week.plan(self) -> List<Purchase> { shopping.plan(@household, @seed) }
+fn Week.plan(self) -> List<Purchase> { shopping.plan(@household, @seed) }
+
+// What's planned for each night, less any food that was lost before its night came.
+pub fn Week.dinners(self) -> List<List<Food>> {
+  purchases = @plan()
+  List.filled_by(days_in_week, day => {
+    earlier = @nights[..min(day, @nights.size)].flat_map(outcomes => outcomes)
+    lost = earlier.filter(it => it.is_lost()).map(it => it.food)
+    purchases.filter(it => it.due == day and not lost.has(it.food)).map(it => it.food)
+  })
+}
 
 // Does nothing if there's no room there, or the week is over.
 pub fn Week.move(edit self, food: Food, center: Point, heading: Heading) {

@@ -44,3 +44,11 @@ test "slips add up, and the score stops at zero" {
 test "a week starts even if its first scatter leaves no room" {
   expect Week(:family, 201).fridge.shelved().size == Household.family.stocked
 }
+
+test "food that spoils is taken off later dinners" {
+  var week = Week(:roommates, 278)
+  expect week.dinners()[..2] == [[:lasagna, :pudding], [:mayo, :dumplings]]
+  expect week.fridge.bagged().any(item => item.food == :dumplings)
+  week.close_door()
+  expect week.dinners()[..2] == [[:lasagna, :pudding], [:mayo]]
+}
