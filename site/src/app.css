@@ -6,9 +6,10 @@ main {
     "board front" auto
     "board tools" auto
     "board note" 1fr
-    / clamp(24rem, (100dvh - 5.5rem) * 0.865, 52%) minmax(0, 46rem);
+    / clamp(24rem, (100dvh - 5.5rem) * 0.865, 52%) minmax(0, max(36rem, 76dvh));
   justify-content: center;
   gap: 0.75rem 1.5rem;
+  min-height: min(100dvh, 62rem);
   padding: 0.75rem 1.5rem;
 }
 
@@ -21,7 +22,7 @@ header button:hover { background: var(--dusk); }
 #score strong { color: var(--bulb); font-size: 1.4rem; }
 
 .board { grid-area: board; }
-.front { grid-area: front; }
+.front { grid-area: front; justify-self: center; width: min(100%, max(22rem, (100dvh - 31rem) * 2.37)); }
 .tools { grid-area: tools; }
 
 /* The note takes the height that's left, so the page keeps still as its lists change. */
@@ -32,7 +33,7 @@ header button:hover { background: var(--dusk); }
   display: flex;
   flex-direction: column;
   gap: 0.4rem;
-  min-height: 17rem;
+  min-height: 19rem;
   padding: 0.9rem 1.25rem;
   border-radius: 4px 4px 16px 4px;
   background: var(--paper);
@@ -54,11 +55,13 @@ header button:hover { background: var(--dusk); }
 @media (max-width: 52rem) {
   main {
     grid-template: "head" "front" "board" "tools" "note" / minmax(0, 34rem);
+    align-content: start;
     gap: 0.5rem;
     padding: 0.5rem;
   }
 
   h1 { flex-basis: 100%; font-size: 1.5rem; }
   #score { flex: 1; }
-  .note { contain: none; }
+  .front { width: 100%; }
+  .note { contain: none; padding-inline: 0.75rem; }
 }

@@ -75,3 +75,17 @@ test "a damaged save gives a fresh week" {
   tab.reload()
   expect tab.texts(css(".note h2")) == ["Monday"]
 }
+
+test "the page fits a phone's width, and a small laptop's height" {
+  tab = open_tab("/")
+  tab.resize(360, 740)
+  expect not tab.overflows_horizontally(css("html"))
+  tab.resize(1366, 650)
+  button = tab.bounding_box("Close the door")
+  expect button.y + button.height <= 650.0
+}
+
+test "nothing panics under random use" {
+  set_time_limit(5m)
+  open_with([at(:milk, 300, 200), at(:jam, 100, 640)]).run_random_steps(60)
+}

@@ -7,7 +7,7 @@ h3 { color: #6b6247; font: 700 0.72rem/2 var(--font-sans); letter-spacing: 0.08e
 .lists {
   flex: 1;
   display: grid;
-  grid-template-columns: repeat(auto-fit, minmax(13rem, 1fr));
+  grid-template-columns: repeat(auto-fit, minmax(11.5rem, 1fr));
   align-content: start;
   gap: 0.5rem 1.25rem;
   overflow-y: auto;

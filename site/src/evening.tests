@@ -89,5 +89,7 @@ test "both pictures show fur on hidden food alone, then eyes, and then a gap" {
 test "a dinner that would be forgotten is flagged, even though its lane is empty" {
   tab = open_with([at(:soup, 80, 270, due: 0), at(:pie, 300, 200, heading: 12, due: 0)])
   expect tab.texts(css(".lane")) == ["clear", "unseen"]
+  expect tab.attribute(css(".lane[data-food=soup] polyline"), "points")
+    == "20.0,270.0 20.0,370.0 80.0,392.0 140.0,370.0 140.0,270.0"
   expect tab.count(css(".alarm")) == 1 and tab.count(css("#piece-pie .alarm")) == 1
 }

@@ -8,6 +8,8 @@ test "the sight lines follow a drag, and the drop is saved" {
   tab = open_with([at(:butter, 300, 100), at(:milk, 300, 200)])
   expect tab.name_of(piece(:butter)) == "Butter, hidden behind the milk"
   expect tab.count(css("[data-food=butter] .blocked")) == 5
+  expect tab.count(css(".blocked[points='300.0,640.0 300.0,234.0']")) == 1
+  expect tab.count(css(".spot.lit")) == 5 and tab.count(css("[data-food=milk] .spot.lit")) == 5
   pick_up(tab, 310, 210)
   point(tab, 510, 110)
   expect tab.name_of(piece(:butter)) == "Butter, in sight"

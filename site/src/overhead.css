@@ -6,8 +6,8 @@ text { text-anchor: middle; }
 
 .lane { --tone: var(--good); }
 .lane.missed { --tone: var(--bad); }
-.lane path { fill: var(--tone); fill-opacity: 0.3; stroke: var(--tone); stroke-width: 2; }
-.lane.missed path { stroke-dasharray: 7 5; }
+.lane polyline { fill: var(--tone); fill-opacity: 0.3; stroke: var(--tone); stroke-width: 2; }
+.lane.missed polyline { stroke-dasharray: 7 5; }
 .lane text { fill: #fff; font-size: 13px; font-weight: 700; }
 
 .lines { fill: none; pointer-events: none; stroke-width: 1; stroke-opacity: 0.45; }

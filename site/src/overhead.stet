@@ -120,9 +120,21 @@ view Lane(status: Status) {
   live left = @rim.min_by(corner => corner.x) else Vector {}
   live right = @rim.max_by(corner => corner.x) else Vector {}
 
+  // A blocked lane runs further, so that its word isn't printed over that of the dinner in its way.
+  live end = F64(shelf.front) + if status.is_stuck() { 74.0 } else { 30.0 }
+  live tip = Vector { x: F64(status.item.center.x), y: @end + 22.0 }
+
   <g class="lane" class.missed={not status.is_fine()} data-food={status.item.food.name}>
-    <path d="M{@left.svg()}V{shelf.front + 30}L{status.item.center.x},{shelf.front + 52}L{@right.x.to_fixed(1)},{shelf.front + 30}L{@right.svg()}"/>
-    <text x={status.item.center.x} y={shelf.front + 28} aria-hidden="true">
+    <polyline
+      points={points([
+        @left,
+        Vector { ..@left, y: @end },
+        @tip,
+        Vector { ..@right, y: @end },
+        @right,
+      ])}
+    />
+    <text x={@tip.x} y={@end - 2.0} aria-hidden="true">
       if status.is_stuck() { "blocked" } else if status.is_hidden() { "unseen" } else { "clear" }
     </text>
   </g>

@@ -13,13 +13,7 @@ pub view Packet(item: Item, is_chosen: Bool, ...g) {
   live outline = wall(@side, 0, @height)
   live top = level(shapes.rim(item), @height)
 
-  <g
-    class="packet {item.food.pack.name}"
-    role="presentation"
-    class.chosen={is_chosen}
-    data-food={item.food.name}
-    ...
-  >
+  <g class="packet" role="presentation" class.chosen={is_chosen} data-food={item.food.name} ...>
     <polygon class="shade" points={points(level(shapes.rim(item, inset: -5), 0))}/>
     <polygon class="body" fill={item.food.color} points={points(@top)}/>
     <polygon class="top" points={points(level(shapes.rim(item, inset: 6), @height))}/>

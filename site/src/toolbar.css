@@ -9,7 +9,7 @@
 }
 
 /* There's room for a third line, so that nothing jumps as the words change during a drag. */
-p { flex: 1 1 15rem; display: grid; align-content: center; min-height: 3.5rem; margin: 0; line-height: 1.25; }
+p { flex: 1 1 7rem; display: grid; align-content: center; min-height: 3.5rem; margin: 0; line-height: 1.25; }
 strong { color: var(--paper); }
 small { color: var(--moonlight); }
 
