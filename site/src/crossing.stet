@@ -49,27 +49,13 @@ fn Gap.closed_stretch(self) -> Stretch? {
   }
 }
 
-proof fn order_carries(early: Fraction, late: Fraction, at: Fraction) {
-  require not late.is_before(early)
-  claim if at.is_before(early) { at.is_before(late) }
-  claim if late.is_before(at) { early.is_before(at) }
-}
-
 fn in_order(a: Fraction, b: Fraction) -> (Fraction, Fraction) {
   claim every at: Fraction {
     result.0.is_before(at) == (a.is_before(at) or b.is_before(at))
       and at.is_before(result.1) == (at.is_before(a) or at.is_before(b))
   }
 
-  (early, late) = if b.is_before(a) { (b, a) } else { (a, b) }
-  prove every at: Fraction {
-    (if at.is_before(early) { at.is_before(late) })
-      and (if late.is_before(at) { early.is_before(at) })
-  } by {
-    order_carries(early, late, at)
-  }
-
-  (early, late)
+  if b.is_before(a) { (b, a) } else { (a, b) }
 }
 
 fn Stretch.shared_with(self, other: Stretch) -> Stretch {

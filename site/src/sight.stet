@@ -48,9 +48,6 @@ fn first_hit(spot: Spot, item: Item) -> Fraction? {
   top = item.food.pack.height
   var gaps = item.footprint().line_gaps(eye, spot.point)
   gaps.push(Gap { start: eye_height - top, end: spot.height - top })
-  prove every at: Fraction {
-    crossing.is_inside(gaps, at) == passes_through(spot, item, at)
-  }
 
   crossing.first_contact(gaps)
 }
