@@ -28,7 +28,7 @@ Weeks after the first are dealt at random, and a crowded one may have no perfect
 The rules use whole numbers and exact fractions. They treat a round item as having 24 sides.
 
 - A label counts as seen just when three of its five spots face the eye and have a line from it on which no point is in another item (sight.stet). Where the spots are on a label, and the angle that's too shallow to read, are only tested.
-- Food is eaten just when it's on the shelf, due, seen, and touches nothing at any moment of its slide out (lane.stet, night.stet).
+- Food is eaten just when it's on the shelf, due, seen, and touches nothing at any moment of its slide out (lane.stet, night.stet). Which nights it counts as due on is only tested.
 - Closing the door ages each hidden item by exactly one step, and it leaves on the third. An item in sight is either eaten or left exactly as it was (night.stet, week.stet).
 - Moving an item changes no other item, and doesn't change its age or its due day (week.stet).
 - No two items overlap, and each stands wholly on the shelf or in a bag (fridge.stet).

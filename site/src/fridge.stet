@@ -21,7 +21,13 @@ pub fn Fridge.new() -> Fridge {
   Fridge { items: Map() }
 }
 
-pub fn Fridge.shelved(self) -> List<Item> { @items.values().filter(item => item.is_shelved()) }
+pub fn Fridge.shelved(self) -> List<Item> {
+  // The rules look only at this list, so whatever it left out could block nothing.
+  claim every _, item in @items { result.has(item) == item.is_shelved() }
+
+  @items.values().filter(item => item.is_shelved())
+}
+
 pub fn Fridge.bagged(self) -> List<Item> { @items.values().filter(item => not item.is_shelved()) }
 
 // An item is never in its own way, so this also says whether one can be moved.
