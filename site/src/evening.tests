@@ -93,3 +93,9 @@ test "a dinner that would be forgotten is flagged, even though its lane is empty
     == "20.0,270.0 20.0,370.0 80.0,392.0 140.0,370.0 140.0,270.0"
   expect tab.count(css(".alarm")) == 1 and tab.count(css("#piece-pie .alarm")) == 1
 }
+
+test "only the dinner that gets eaten is shown sliding out" {
+  tab = open_with([at(:cake, 300, 60, due: 0), at(:bacon, 300, 300, due: 0), at(:jam, 50, 50)])
+  tab.click("Close the door")
+  expect tab.texts(css(".leaving .name")) == ["Bacon"]
+}

@@ -106,3 +106,27 @@ test "a hint owns up when nothing helps, as with five wide dinners" {
   tab.click("Hint")
   expect tab.has_text(css(".toast"), "I'm stumped") and tab.is_disabled("Undo")
 }
+
+test "a box in a tight spot turns on to the next angle that fits" {
+  tab = open_with([at(:lasagna, 66, 633, heading: 7), at(:cake, 196, 633, heading: 6)])
+  tab.focus(piece(:lasagna))
+  tab.click("Turn clockwise")
+  expect place_of(tab, :lasagna) == "66 633 255"
+}
+
+test "shopping isn't in the front view, and can be chosen from the note" {
+  tab = open_with([at(:milk, 300, 200), at(:jam, 100, 640, due: 3)])
+  expect tab.count(css(".packet")) == 1
+  tab.click(css("#overlooked button"))
+  expect tab.texts(css("#chosen > *"))
+    == ["Jam: still in the bag", "Due Thursday · 11 cm tall · fresh"]
+}
+
+test "undo can't bring back a week that was given up" {
+  tab = open_with([at(:milk, 300, 200)])
+  tab.press_in(piece(:milk), "e")
+  expect tab.is_enabled("Undo")
+  tab.click("New week")
+  tab.click(css("#solo"))
+  expect tab.is_disabled("Undo")
+}
