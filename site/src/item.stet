@@ -29,6 +29,12 @@ pub fn Item.footprint(self) -> Footprint {
 // Food that missed its night is still wanted on the next.
 pub fn Item.is_due(self, today: Day) -> Bool { @due is some(day) and day <= today }
 
+pub proof fn is_due_from_its_night_on(item: Item, today: Day, later: Day) {
+  claim item.is_due(today) == any night in 0..=today { item.due == night }
+  // However often a dinner is missed, it's never given up on.
+  claim if item.is_due(today) and today <= later { item.is_due(later) }
+}
+
 pub data Surface { left: i16, right: i16, back: i16, front: i16 }
 
 pub const shelf = Surface { left: 0, right: 600, back: 0, front: 340 }

@@ -11,6 +11,16 @@ test "dinner is eaten on its night or after, but not before" {
   expect fates([soup], today: 3) == [:eaten]
 }
 
+test "a dinner that's missed all week is still eaten on Sunday" {
+  var fridge = fridge_of([at(:cake, 300, 60, due: 0), at(:butter, 300, 300)])
+  for day in 0..6 {
+    expect outcomes(fridge, day).map(it => it.is_missed_dinner()) == [true, false]
+    fridge = morning_after(fridge, day)
+  }
+
+  expect fates(fridge.without(:butter).shelved(), today: 6) == [:eaten]
+}
+
 test "dinner can't be lifted over something low, even though it's in sight" {
   cake = at(:cake, 300, 60, due: 0)
   expect fates([cake, at(:butter, 426, 300)]) == [:kept, :kept]
