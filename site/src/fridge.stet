@@ -24,11 +24,20 @@ pub fn Fridge.new() -> Fridge {
 pub fn Fridge.shelved(self) -> List<Item> {
   // The rules look only at this list, so whatever it left out could block nothing.
   claim every _, item in @items { result.has(item) == item.is_shelved() }
+  // Nor may it add anything, which would block food without being there.
+  claim every item in result { @items.get(item.food) == item }
+  claim result.size == @items.values().count(item => item.is_shelved())
 
   @items.values().filter(item => item.is_shelved())
 }
 
-pub fn Fridge.bagged(self) -> List<Item> { @items.values().filter(item => not item.is_shelved()) }
+pub fn Fridge.bagged(self) -> List<Item> {
+  claim every _, item in @items { result.has(item) == not item.is_shelved() }
+  claim every item in result { @items.get(item.food) == item }
+  claim result.size == @items.values().count(item => not item.is_shelved())
+
+  @items.values().filter(item => not item.is_shelved())
+}
 
 // An item is never in its own way, so this also says whether one can be moved.
 pub fn Fridge.has_room_for(self, item: Item) -> Bool {

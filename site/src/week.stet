@@ -17,8 +17,16 @@ pub type Week {
   pub readonly nights: List<List<Outcome>>,
 }
   claim @nights.size <= days_in_week
+  claim every method except [close_door] { is_only_rearranged(old self, self) }
 
 pub Week is Json
+
+spec fn is_only_rearranged(before: Week, after: Week) -> Bool {
+  after.nights == before.nights and every food: Food {
+    after.fridge.items.get(food).map(it => (it.age, it.due))
+      == before.fridge.items.get(food).map(it => (it.age, it.due))
+  }
+}
 
 pub fn Week.new(household: Household, seed: u32) -> Week {
   purchases = shopping.plan(household, seed)
@@ -50,7 +58,12 @@ pub fn Week.move(edit self, food: Food, center: Point, heading: Heading) {
 
   claim @fridge.items.get(food).map(it => (it.age, it.due))
     == before.get(food).map(it => (it.age, it.due))
-  claim @nights == old @nights
+  claim identical(self, Week { ..old self, fridge: @fridge })
+  claim if before.get(food) is some(item) {
+    wanted = Item { ..item, center, heading }
+    is_allowed = not @is_over() and (old @fridge).has_room_for(wanted)
+    @fridge.items.get(food) == if is_allowed { wanted } else { item }
+  }
 
   if @is_over() { return }
   moved = Item { ..(@fridge.items.get(food) else return), center, heading }

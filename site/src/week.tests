@@ -1,4 +1,9 @@
+import ./samples { at, fridge_of }
 import ./score
+
+fn week_with(items: [Item], day: Int = 0) -> Week {
+  Week { household: :solo, seed: 1, fridge: fridge_of(items), nights: List.filled_by(day, _ => []) }
+}
 
 test "all the shopping arrives on its day, fresh and in the bags" (
   household: Household,
@@ -51,4 +56,24 @@ test "food that spoils is taken off later dinners" {
   expect week.fridge.bagged().any(item => item.food == :dumplings)
   week.close_door()
   expect week.dinners()[..2] == [[:lasagna, :pudding], [:mayo]]
+}
+
+test "a move is made if there's room, and otherwise changes nothing" {
+  start = week_with([at(:milk, 100, 100), at(:jam, 100, 640, due: 3, age: 1)])
+  var week = copy start
+  week.move(:jam, Point { x: 183, y: 100 }, 5)
+  week.move(:jam, Point { x: 300, y: 450 }, 5)
+  week.move(:pie, Point { x: 400, y: 100 }, 5)
+  expect week == start
+  week.move(:jam, Point { x: 184, y: 100 }, 5)
+  expect week.fridge.shelved()
+    == [at(:milk, 100, 100), at(:jam, 184, 100, heading: 5, due: 3, age: 1)]
+}
+
+test "nothing moves or ages once the week is over" {
+  over = week_with([at(:milk, 100, 100, heading: 12)], day: 7)
+  var week = copy over
+  week.move(:milk, Point { x: 300, y: 100 }, 0)
+  week.close_door()
+  expect week == over
 }
