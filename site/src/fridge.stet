@@ -24,6 +24,7 @@ pub fn Fridge.new() -> Fridge {
 pub fn Fridge.shelved(self) -> List<Item> {
   // The rules look only at this list, so whatever it left out could block nothing.
   claim every _, item in @items { result.has(item) == item.is_shelved() }
+
   // Nor may it add anything, which would block food without being there.
   claim every item in result { @items.get(item.food) == item }
   claim result.size == @items.values().count(item => item.is_shelved())

@@ -31,6 +31,7 @@ pub fn Item.is_due(self, today: Day) -> Bool { @due is some(day) and day <= toda
 
 pub proof fn is_due_from_its_night_on(item: Item, today: Day, later: Day) {
   claim item.is_due(today) == any night in 0..=today { item.due == night }
+
   // However often a dinner is missed, it's never given up on.
   claim if item.is_due(today) and today <= later { item.is_due(later) }
 }

@@ -26,6 +26,7 @@ pub fn fate(item: Item, shelved: [Item], today: Day) -> Fate {
       and is_seen
       and lane.touches_nothing_on_way_out(item, shelved))
   claim (result is :aged | :walked_out) == (item.is_shelved() and not is_seen)
+  claim (result == :walked_out) == (item.is_shelved() and not is_seen and item.age == 2)
 
   if not item.is_shelved() { return :left_out }
   if not sight.is_seen(item, shelved) {
@@ -35,7 +36,32 @@ pub fn fate(item: Item, shelved: [Item], today: Day) -> Fate {
   if item.is_due(today) and lane.is_clear(item, shelved) { :eaten } else { :kept }
 }
 
+// A report has one line for each item, and what it says can be seen in the fridge next morning.
+pub spec fn is_true_report(
+  report: [Outcome],
+  evening: Fridge,
+  morning: Fridge,
+  today: Day,
+) -> Bool {
+  report.size == evening.items.size and every i, item in evening.items.values() {
+    next = morning.items.get(item.food)
+    is_seen = sight.is_seen(item, evening.shelved())
+    (report[i].food, report[i].age, report[i].was_due) == (item.food, item.age, item.is_due(today))
+      and match report[i].fate {
+        :kept => next == item
+        :aged => next?.age == item.age + 1
+        :eaten => next is none and item.is_shelved() and is_seen
+        :walked_out => next is none and item.is_shelved() and not is_seen
+        :left_out => next is none and not item.is_shelved()
+      }
+  }
+}
+
 pub fn outcomes(fridge: Fridge, today: Day) -> List<Outcome> {
+  claim every morning: Fridge {
+    if follows_overnight(fridge, morning, today) { is_true_report(result, fridge, morning, today) }
+  }
+
   shelved = fridge.shelved()
   fridge.items.values().map(item => Outcome {
     food: item.food,

@@ -1,5 +1,9 @@
 // A week starts with full marks, and each slip takes some away.
+import ./fridge { Fridge }
+import ./item { Day, Item }
+import ./lane
 import ./night { Outcome }
+import ./sight
 
 pub const full_marks = 100
 pub const fur_cost = 2
@@ -12,7 +16,38 @@ pub fn cost(outcome: Outcome) -> Int {
     + (if outcome.is_lost() { loss_cost } else { 0 })
 }
 
+// What the rules charge for an item, going by the shelf as the door closes and not by any report.
+pub spec fn penalty(item: Item, shelved: [Item], today: Day) -> Int {
+  if_missed = if item.is_due(today) { 5 } else { 0 }
+  if not item.is_shelved() { return 10 + if_missed }
+  if not sight.is_seen(item, shelved) {
+    return 2 + if_missed + (if item.age == 2 { 10 } else { 0 })
+  }
+
+  if lane.touches_nothing_on_way_out(item, shelved) { 0 } else { if_missed }
+}
+
+pub proof fn charges_for_what_happened(
+  report: [Outcome],
+  evening: Fridge,
+  morning: Fridge,
+  today: Day,
+) {
+  require night.follows_overnight(evening, morning, today)
+  require night.is_true_report(report, evening, morning, today)
+
+  claim every i, item in evening.items.values() {
+    cost(report[i]) == penalty(item, evening.shelved(), today)
+  }
+}
+
 pub fn after(nights: [List<Outcome>]) -> Int {
+  claim result == max(0, 100 - nights.sum(report => report.sum(cost)))
+  claim 0 <= result <= 100
+  claim (result == 100) == every report in nights {
+    every outcome in report { cost(outcome) == 0 }
+  }
+
   max(0, full_marks - nights.sum(outcomes => outcomes.sum(cost)))
 }
 
@@ -21,4 +56,8 @@ pub table stars(points: Int) -> Int {
   80..=99 => 2
   50..=79 => 1
   else    => 0
+}
+
+claim every points in 0..=100 {
+  stars(points) == [50, 80, 100].count(needed => points >= needed)
 }

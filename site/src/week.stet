@@ -76,7 +76,9 @@ pub fn Week.close_door(edit self) {
     identical(self, evening)
   } else {
     night.follows_overnight(evening.fridge, @fridge, evening.today())
-      and @nights.size == evening.nights.size + 1
+      and @nights.last() is some(report)
+      and @nights == evening.nights + [report]
+      and night.is_true_report(report, evening.fridge, @fridge, evening.today())
   }
 
   if @is_over() { return }
