@@ -44,6 +44,7 @@ pub fn faces_eye(spot: Spot) -> Bool {
 
 fn first_hit(spot: Spot, item: Item) -> Fraction? {
   claim (result is none) == every at: Fraction { not passes_through(spot, item, at) }
+  claim if result is some(hit) { passes_through(spot, item, hit) }
 
   top = item.food.pack.height
   var gaps = item.footprint().line_gaps(eye, spot.point)
@@ -55,6 +56,11 @@ fn first_hit(spot: Spot, item: Item) -> Fraction? {
 // Every pack is convex, so one can't get in the way of its own label's front.
 pub fn follow(spot: Spot, owner: Food, shelved: [Item]) -> Ending {
   claim (result is :reaches) == (faces_eye(spot) and is_unblocked(spot, owner, shelved))
+  claim (result is :turned_away) == not faces_eye(spot)
+  // The food that gets the blame is really in the way.
+  claim if result is :blocked(screen, at) {
+    screen != owner and any other in shelved { other.food == screen and passes_through(spot, other, at) }
+  }
 
   if not faces_eye(spot) { return :turned_away }
   var ending = Ending.reaches
@@ -69,6 +75,9 @@ pub fn follow(spot: Spot, owner: Food, shelved: [Item]) -> Ending {
 }
 
 pub fn lines(item: Item, shelved: [Item]) -> List<Line> {
+  claim result.map(line => line.spot) == label.spots(item)
+  claim every line in result { line.ending == follow(line.spot, item.food, shelved) }
+
   label.spots(item).map(spot => Line { spot, ending: follow(spot, item.food, shelved) })
 }
 

@@ -3,6 +3,7 @@ import ./food { Food }
 import ./fridge { Fridge }
 import ./item { Day, Item }
 import ./lane
+import ./night
 import ./sight { Line }
 
 // An item in a bag has no lines, and nothing in its way.
@@ -14,12 +15,48 @@ pub data Status {
   in_the_way: List<Food> = [],
 }
 
+// What the player is told of an item is what the night will do to it.
+pub spec fn Status.foretells(self, fate: night.Fate) -> Bool {
+  @is_hidden() == (fate is :aged | :walked_out)
+    and @is_seen == (fate is :kept | :eaten)
+    and @is_fine() == (fate == if @is_due { :eaten } else { :kept })
+}
+
 pub fn statuses(fridge: Fridge, today: Day) -> List<Status> {
+  claim result.map(status => status.item) == fridge.items.values()
+  claim every status in result {
+    status.is_due == status.item.is_due(today)
+      and status.foretells(night.fate(status.item, fridge.shelved(), today))
+  }
+
+  // Food that's called seen never grows fur, and a dinner that's called fine is never missed.
+  claim every morning: Fridge {
+    if night.follows_overnight(fridge, morning, today) {
+      every status in result {
+        next = morning.items.get(status.item.food)
+        if status.is_due and status.is_fine() {
+          next is none
+        } else if status.is_seen {
+          next == status.item
+        }
+      }
+    }
+  }
+
   shelved = fridge.shelved()
   fridge.items.values().map(item => status_of(item, shelved, today))
 }
 
 fn status_of(item: Item, shelved: [Item], today: Day) -> Status {
+  claim result.lines == if item.is_shelved() { sight.lines(item, shelved) } else { [] }
+  claim result.is_seen == (result.lines.count(line => line.ending == :reaches) >= 3)
+  claim every food: Food {
+    result.in_the_way.has(food)
+      == (item.is_shelved() and item.is_due(today) and any other in shelved {
+        other.food == food and not lane.touches_nothing_on_way_out(item, [other])
+      })
+  }
+
   is_due = item.is_due(today)
   if not item.is_shelved() { return Status { item, is_due } }
   Status {
@@ -37,6 +74,10 @@ pub fn Status.is_fine(self) -> Bool { @is_seen and not @is_stuck() }
 
 // Such as "hidden behind the milk, and blocked by the jam".
 pub fn Status.verdict(self) -> Text {
+  claim (result == "still in the bag") == not @item.is_shelved()
+  claim (result == "in sight") == (@item.is_shelved() and @is_fine() and not @is_due)
+  claim (result == "slides straight out") == (@item.is_shelved() and @is_fine() and @is_due)
+
   if not @item.is_shelved() { return "still in the bag" }
   blocked = "blocked by {listed(@in_the_way)}"
   if not @is_seen {
