@@ -20,6 +20,12 @@ pub spec fn is_in_front_of(spot: Spot) -> Bool {
   eye.along(spot.facing) > spot.point.along(spot.facing)
 }
 
+// Whether the eye is within an angle of straight ahead. Its cosine is given in thousandths.
+spec fn is_within_angle(spot: Spot, cosine: Int) -> Bool {
+  ahead = eye.along(spot.facing) - spot.point.along(spot.facing)
+  ahead > 0 and ahead * ahead >= cosine * cosine * eye.squared_distance(spot.point)
+}
+
 // Whether one point of the line from the eye to a spot is on or inside an item.
 pub spec fn passes_through(spot: Spot, item: Item, at: Fraction) -> Bool {
   item.footprint().is_under_line(eye, spot.point, at)
@@ -37,6 +43,10 @@ pub spec fn is_unblocked(spot: Spot, owner: Food, shelved: [Item]) -> Bool {
 // where the cosine is a quarter.
 pub fn faces_eye(spot: Spot) -> Bool {
   claim if result { is_in_front_of(spot) }
+
+  // These are the cosines of 75.5 and 75 degrees. The whole shelf is over 200 mm from the eye.
+  claim if result { is_within_angle(spot, 250) }
+  claim if is_within_angle(spot, 259) and eye.squared_distance(spot.point) >= 200 * 200 { result }
 
   ahead = (eye.along(spot.facing) - spot.point.along(spot.facing)) / compass.unit
   ahead > 0 and 16 * ahead * ahead >= eye.squared_distance(spot.point)
@@ -57,9 +67,11 @@ fn first_hit(spot: Spot, item: Item) -> Fraction? {
 pub fn follow(spot: Spot, owner: Food, shelved: [Item]) -> Ending {
   claim (result is :reaches) == (faces_eye(spot) and is_unblocked(spot, owner, shelved))
   claim (result is :turned_away) == not faces_eye(spot)
+
   // The food that gets the blame is really in the way.
   claim if result is :blocked(screen, at) {
-    screen != owner and any other in shelved { other.food == screen and passes_through(spot, other, at) }
+    screen != owner
+      and any other in shelved { other.food == screen and passes_through(spot, other, at) }
   }
 
   if not faces_eye(spot) { return :turned_away }
