@@ -12,6 +12,9 @@ pub fn nearest(fridge: Fridge, wanted: Item, within: Int = 150) -> Item? {
     fridge.has_room_for(found) and found == Item { ..wanted, center: found.center }
   }
 
+  // Food that's let go over the shelf never lands in a bag, where it would spoil.
+  claim if result is some(found) and is_over_shelf(wanted.center) { found.is_shelved() }
+
   surface = closest_surface(wanted)
   start = pulled_onto(surface, wanted)
   if fridge.has_room_for(start) { return start }
@@ -26,7 +29,13 @@ pub fn nearest(fridge: Fridge, wanted: Item, within: Int = 150) -> Item? {
   none
 }
 
+spec fn is_over_shelf(point: Point) -> Bool {
+  shelf.left <= point.x <= shelf.right and shelf.back <= point.y <= shelf.front
+}
+
 fn closest_surface(item: Item) -> Surface {
+  claim if is_over_shelf(item.center) { result == shelf }
+
   [shelf, left_bag, right_bag].min_by(
     surface => pulled_onto(surface, item).center.squared_distance(item.center)
   ) else shelf

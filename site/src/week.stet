@@ -18,6 +18,9 @@ pub type Week {
 }
   claim @nights.size <= days_in_week
   claim every method except [close_door] { is_only_rearranged(old self, self) }
+  claim every method {
+    if (old self).is_as_planned() { @is_as_planned() }
+  }
 
 pub Week is Json
 
@@ -28,10 +31,32 @@ spec fn is_only_rearranged(before: Week, after: Week) -> Bool {
   }
 }
 
+// All the food in the house has been bought by today, and is due on the night that was planned.
+// This isn't a claim of the type, since then a change to the shop would make every save unreadable.
+spec fn Week.is_as_planned(self) -> Bool {
+  every food, item in @fridge.items {
+    any it in @plan() {
+      it.food == food and it.due == item.due and (it.arrives else 0) <= @today()
+    }
+  }
+}
+
+spec fn Week.has_todays_shopping(self) -> Bool {
+  every it in @plan() {
+    if it.arrives == @today() {
+      @fridge.items.get(it.food) is some(item) and item.age == 0 and not item.is_shelved()
+    }
+  }
+}
+
 pub fn Week.new(household: Household, seed: u32) -> Week {
+  claim result.household == household and result.seed == seed and result.nights.is_empty()
+  claim result.is_as_planned() and result.has_todays_shopping()
+  claim every _, item in result.fridge.items { item.age == 0 }
+
   purchases = shopping.plan(household, seed)
   var fridge = shopping.messy_shelf(purchases, seed)
-  for item in shopping.delivery(purchases, 0) { _ = fridge.put(item) }
+  shopping.deliver(edit fridge, purchases, 0)
   Week { household, seed, fridge, nights: [] }
 }
 
@@ -81,15 +106,26 @@ pub fn Week.close_door(edit self) {
       and night.is_true_report(report, evening.fridge, @fridge, evening.today())
   }
 
+  claim @household == evening.household and @seed == evening.seed
+
+  // Whatever is new in the morning is that day's shopping, and none of it goes missing.
+  claim every food, item in @fridge.items {
+    evening.fridge.items.has(food)
+      or (item.age == 0
+        and not item.is_shelved()
+        and @plan().has(Purchase { food, arrives: @today(), due: item.due }))
+  }
+
+  claim if evening.is_as_planned() and not @is_over() { @has_todays_shopping() }
+
   if @is_over() { return }
   today = @today()
   var morning = night.morning_after(@fridge, today)
   if Day.of(today + 1) is some(tomorrow) {
-    for item in shopping.delivery(@plan(), tomorrow) {
-      invariant night.follows_overnight(@fridge, morning, today)
-
-      if not @fridge.items.has(item.food) { _ = morning.put(item) }
-    }
+    // This leaves out some of tomorrow's shopping only in a save that was edited by hand.
+    purchases = @plan()
+    proof shopping.fewer_still_fit(purchases, tomorrow, it => not @fridge.items.has(it.food))
+    shopping.deliver(edit morning, purchases.filter(it => not @fridge.items.has(it.food)), tomorrow)
   }
 
   @nights.push(night.outcomes(@fridge, today))

@@ -77,3 +77,12 @@ test "nothing moves or ages once the week is over" {
   week.close_door()
   expect week == over
 }
+
+test "a save that already has some of tomorrow's shopping keeps it, and gets the rest" {
+  [early, other] = shopping.plan(:solo, 1).filter(it => it.arrives == 2).map(it => it.food)
+    else panic("two things come on Wednesday")
+  var week = week_with([at(early, 300, 200, age: 2)], day: 1)
+  week.close_door()
+  expect week.fridge.shelved() == [at(early, 300, 200, age: 2)]
+  expect week.fridge.bagged().map(item => item.food) == [other]
+}
