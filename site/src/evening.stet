@@ -11,6 +11,13 @@ import ./week { day_names }
 
 pub var shows_report = false
 
+// Another tab can start a new week, which has no night to report.
+task drop_stale_report {
+  run while game.week.nights.is_empty()
+
+  @shows_report = false
+}
+
 pub action close_door() {
   skip if running
 

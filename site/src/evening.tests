@@ -99,3 +99,26 @@ test "only the dinner that gets eaten is shown sliding out" {
   tab.click("Close the door")
   expect tab.texts(css(".leaving .name")) == ["Bacon"]
 }
+
+test "the doors open again if another tab starts a new week during the report" {
+  tab = open_with([at(:milk, 300, 200)])
+  sleep_on_it(tab)
+  expect tab.is_visible("Open the door on Tuesday") and tab.count(css("#doorway .door")) == 2
+  other = open_tab("/")
+  other.click("New week")
+  other.click(css("#solo"))
+  expect tab.texts(css("h2")) == ["Monday"]
+  expect tab.count(css("#doorway .door")) == 0
+  sleep_on_it(other)
+  expect tab.texts(css("h2")) == ["Tuesday"]
+}
+
+test "a night passes once, and is reported, even if it can't be saved" {
+  tab = open_with([at(:milk, 300, 200, heading: 12)])
+  tab.set_storage_full(true)
+  for coat in 1..=2 {
+    sleep_on_it(tab)
+    expect tab.texts(css(".news p"))[0] == "Milk: grew fur ({coat} of 3)."
+    tab.press("escape")
+  }
+}
