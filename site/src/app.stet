@@ -11,6 +11,14 @@ import ./new_week { NewWeek }
 import ./overhead { Overhead }
 import ./summary { Summary }
 import ./toolbar { Toolbar }
+import ./week { Week }
+
+// No handler throws the shopping away unless the player has said yes.
+claim before game.pass_night(closing) {
+  (every _, item in closing.fridge.items { item.is_shelved() }) or dialog.confirm returned true
+}
+
+claim never uses Week.close_door except [game.pass_night]
 
 view Page() {
   var is_starting_over = false

@@ -122,3 +122,47 @@ test "a night passes once, and is reported, even if it can't be saved" {
     tab.press("escape")
   }
 }
+
+test "the report's headline and story fit each kind of night" {
+  butter = at(:butter, 300, 300)
+  (item, title, told, cost) = each(
+    (
+      at(:soup, 80, 270, due: 0, age: 1),
+      "Nothing lost",
+      "Soup: slid out for dinner, after a shave.",
+      0,
+    ),
+    (
+      at(:cake, 300, 60, due: 0),
+      "Someone went to bed hungry",
+      "Cake: couldn't slide out for dinner.",
+      5,
+    ),
+    (
+      at(:jam, 100, 640, due: 0),
+      "What's that smell?",
+      "Jam: missed dinner, and spoiled in the bag.",
+      15,
+    ),
+    (
+      at(:pie, 80, 270, heading: 12, due: 0, age: 1),
+      "Something stirred in the dark",
+      "Pie: missed dinner, and grew fur (2 of 3).",
+      7,
+    ),
+    (
+      at(:pie, 80, 270, heading: 12, due: 0, age: 2),
+      "Were those footsteps?",
+      "Pie: missed dinner, and got so furry that it walked out.",
+      17,
+    ),
+  )
+  tab = open_with([item, butter], day: 3)
+  expect tab.texts(css("#tonight strong")) == [item.food.title]
+  expect tab.texts(css("#forecast"))[0]
+    == if cost == 0 { "All set for the night." } else { "Closing now costs {cost} points." }
+  sleep_on_it(tab)
+  expect tab.texts(css("dialog h2, .news p")) == [title, told]
+  tab.press("escape")
+  expect tab.texts(css("#score"))[0] == "Score {100 - cost}"
+}

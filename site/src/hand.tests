@@ -130,3 +130,24 @@ test "undo can't bring back a week that was given up" {
   tab.click(css("#solo"))
   expect tab.is_disabled("Undo")
 }
+
+test "the note and its forecast follow a drag before it's let go" {
+  tab = open_with([at(:butter, 300, 100), at(:milk, 300, 200, age: 1)])
+  expect tab.texts(css("#seen, #forecast"))
+    == ["1 of 2 labels in sight", "Closing now costs 2 points."]
+  pick_up(tab, 300, 200)
+  point(tab, 500, 100)
+  expect tab.texts(css("#seen, #forecast")) == ["2 of 2 labels in sight", "All set for the night."]
+}
+
+test "food that's let go over a full bag stays at the last place that had room" {
+  tab = open_with([
+    at(:pie, 63, 633, heading: 6),
+    at(:cake, 187, 633, heading: 6),
+    at(:soup, 300, 100),
+  ])
+  pick_up(tab, 300, 100)
+  point(tab, 120, 200)
+  drop_at(tab, 120, 633)
+  expect place_of(tab, :soup) == "120 200 0"
+}
