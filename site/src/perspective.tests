@@ -1,5 +1,5 @@
 import ./food { Food }
-import ./samples { at }
+import ./samples { at, jumble }
 import ./week { Week }
 
 fn covers(outline: [Vector], point: Vector) -> Bool {
@@ -32,8 +32,8 @@ test "a label that faces the back wall isn't drawn" {
 }
 
 // The rules round each spot to a millimeter, so the two need only agree somewhere that close.
-test "the picture covers a spot just when the rules say that its line is blocked" (seed: u32) {
-  items = back_to_front(Week(:family, seed).fridge.shelved())
+fn expect_picture_to_match_lines(shelved: [Item]) {
+  items = back_to_front(shelved)
   offsets = [-1.0, 0.0, 1.0].flat_map(x => [-1.0, 0.0, 1.0].map(y => Vector { x, y }))
   for i, item in items {
     for line in sight.lines(item, items) {
@@ -46,4 +46,12 @@ test "the picture covers a spot just when the rules say that its line is blocked
       )
     }
   }
+}
+
+test "the picture covers a spot just when the rules say that its line is blocked" (seed: u32) {
+  expect_picture_to_match_lines(Week(:family, seed).fridge.shelved())
+}
+
+test "the picture matches the lines on a crammed shelf too" (seed: u32) {
+  expect_picture_to_match_lines(jumble(seed, 400).shelved())
 }

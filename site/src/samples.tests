@@ -1,4 +1,5 @@
 // Short ways for tests to set a scene.
+import random
 import ./compass { Heading, Point }
 import ./food { Food }
 import ./fridge { Fridge }
@@ -19,6 +20,27 @@ pub fn fridge_of(items: [Item]) -> Fridge {
   var fridge = Fridge()
   for item in items {
     if not fridge.put(item) { panic("there's no room for the {item.food.name}") }
+  }
+
+  fridge
+}
+
+// A shelf with as much food as some random tries find room for, at any angle and of any age.
+pub fn jumble(seed: u32, tries: Int) -> Fridge {
+  var rng = random.new(seed), fridge = Fridge()
+  for _ in 0..tries {
+    food = Food.all[rng.below(Food.all.size)]
+    twist = if rng.chance(0.5) { rng.below(24) } else { rng.between(-3, 3) }
+    _ = fridge.put(
+      at(
+        food,
+        rng.between(30, 570),
+        rng.between(30, 310),
+        heading: compass.turned(0, twist),
+        due: Day.of(rng.below(9)),
+        age: rng.below(3),
+      )
+    )
   }
 
   fridge
