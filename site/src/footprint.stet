@@ -10,6 +10,14 @@ pub data Footprint { outline: Outline, center: Point, heading: Heading }
 // How far it reaches from its center along a heading, in thousandths of a millimeter.
 pub fn Footprint.reach(self, toward: Heading) -> Int {
   claim 0 <= result <= 2000 * unit
+  claim if @outline is :round(radius) { result == radius * unit }
+  claim if @outline is :box(half_width, half_depth) {
+    match (toward - @heading).floor_mod(notches / 2) {
+      0 => result == half_depth * unit
+      6 => result == half_width * unit
+      else => result > min(half_width, half_depth) * unit
+    }
+  }
 
   match @outline {
     :round(radius) => radius * unit

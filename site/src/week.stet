@@ -61,7 +61,13 @@ pub fn Week.new(household: Household, seed: u32) -> Week {
 }
 
 pub fn Week.is_over(self) -> Bool { @nights.size == days_in_week }
-pub fn Week.today(self) -> Day { min(@nights.size, days_in_week - 1) }
+
+pub fn Week.today(self) -> Day {
+  claim if @is_over() { @nights.size == 7 and result == 6 } else { result == @nights.size }
+
+  min(@nights.size, days_in_week - 1)
+}
+
 fn Week.plan(self) -> List<Purchase> { shopping.plan(@household, @seed) }
 
 // What's planned for each night, less any food that was lost before its night came.
