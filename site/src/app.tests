@@ -41,6 +41,8 @@ test "the week ends with its totals, and can be replayed" {
   expect tab.name_of(css(".stars")) == "1 of 3 stars" and not tab.is_visible("Close the door")
   tab.click("Replay this week")
   expect tab.texts(css("#score, .note h2")) == ["Score 100", "Monday"]
+  expect tab.texts(css(".piece .name"))
+    == Week(:solo, 1).fridge.items.keys().map(it => Text(it.title))
 }
 
 test "the best score is kept, whether this week beats it or not" {
@@ -55,6 +57,14 @@ test "the best score is kept, whether this week beats it or not" {
   expect tab.texts(css(".summary dd")) == ["81", "0", "1", "2", "1"]
   tab.click("Play another week")
   expect tab.texts(css(".best")) == ["Best: {after}"] and tab.count(css("#solo .best")) == 1
+}
+
+test "a week that's given up sets no best score" {
+  tab = open_with([at(:milk, 300, 200)], day: 5)
+  sleep_on_it(tab)
+  tab.click("Open the door on Sunday")
+  tab.click("New week")
+  expect tab.count(css("#solo")) == 1 and tab.count(css(".best")) == 0
 }
 
 test "a new week that's started while the door is closing begins on Monday" {

@@ -72,7 +72,5 @@ proof fn step_reaches_box_front(
 
   claim if patch.center.stepped(patch.heading, half_depth, across: across) returns point {
     is_on_rim(point, patch.heading, patch)
-  } by {
-    cases patch.heading
   }
 }

@@ -56,5 +56,5 @@ pub proof fn only_what_is_ahead_blocks(item: Item, other: Item, side: Heading) {
 
   claim not is_in_way(other, item)
 
-  prove other.footprint().is_short_of(item.footprint(), compass.turned(side, 12)) by { cases side }
+  prove other.footprint().is_short_of(item.footprint(), compass.turned(side, 12))
 }

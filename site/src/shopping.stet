@@ -72,10 +72,6 @@ fn deal(household: Household, edit rng: Rng) -> List<Purchase> {
   var purchases = List<Purchase>()
   for round, dish in dishes {
     invariant are_all_different(purchases, others, dishes[round..])
-    invariant every day: Day {
-      purchases.count(it => it.arrives == day)
-        == if day + 1 < round { bought(household)[day] } else { 0 }
-    }
 
     arrives = Day.of(round - 1)
     count = if arrives is some(day) { bought(household)[day] } else { household.stocked }

@@ -58,6 +58,14 @@ test "food that spoils is taken off later dinners" {
   expect week.dinners()[..2] == [[:lasagna, :pudding], [:mayo]]
 }
 
+// This week's plan has lasagna on Wednesday.
+test "furry food stays on later dinners until it walks out" {
+  (age, dinner) = each((1, List.filled(1, Food.lasagna)), (2, List<Food>()))
+  var week = week_with([at(:lasagna, 300, 200, heading: 12, due: 2, age: age)])
+  week.close_door()
+  expect week.dinners()[2] == dinner
+}
+
 test "a move is made if there's room, and otherwise changes nothing" {
   start = week_with([at(:milk, 100, 100), at(:jam, 100, 640, due: 3, age: 1)])
   var week = copy start

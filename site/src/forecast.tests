@@ -1,0 +1,54 @@
+// No claim says what a view draws. So this reads each sign on the page, closes the door, and
+// compares them with what the saved game says became of the food.
+import json
+import test_tabs { BrowserTab, css, wait }
+import ./item { Item }
+import ./player { open_with }
+import ./samples { jumble }
+import ./week { Week }
+
+fn titles(items: [Item]) -> List<Text> { items.map(item => Text(item.food.title)) }
+
+// Whether the selector finds one element for each of the items, and no more.
+fn marks_just(tab: BrowserTab, selector: Str, items: [Item]) -> Bool {
+  tab.count(css(selector)) == items.size
+    and items.all(item => tab.count(css("{selector}[data-food={item.food.name}]")) == 1)
+}
+
+test "every sign on the page comes true that night" with test_tabs {
+  set_time_limit(120s)
+  (today, tries) = (each(0..7), each(8, 30))
+  items = jumble(u32(10 * tries + today), tries).items.values()
+  tab = open_with(items, day: today)
+  said_due = tab.texts(css("#tonight strong"))
+  said_ready = tab.texts(css("#tonight .fine strong"))
+  said_overlooked = tab.texts(css("#overlooked strong"))
+  drawn_hidden = tab.texts(css(".unseen .name"))
+  forecast = tab.texts(css("#forecast"))[0]
+
+  due = items.filter(item => (item.due else 7) <= today)
+  expect marks_just(tab, ".packet", items) and marks_just(tab, ".lines", items)
+  expect marks_just(tab, ".lane", due)
+  expect marks_just(tab, ".lane.missed", due.filter(item => not said_ready.has(item.food.title)))
+
+  tab.click("Close the door")
+  drawn_leaving = tab.texts(css(".leaving .name"))
+  wait(2s)
+  morning = json.decode<Week>(tab.stored(:local, "week") else "").fridge.items
+  news = tab.texts(css(".news p"))
+  walked = items.filter(item => news.any(line => {
+    line.starts_with("{item.food.title}:") and line.ends_with("walked out.")
+  }))
+
+  eaten = items.filter(item => not morning.has(item.food) and not walked.has(item))
+  furred = items.filter(item => walked.has(item) or morning.get(item.food)?.age == item.age + 1)
+
+  expect said_due == titles(due)
+  expect said_ready == titles(eaten) and drawn_leaving == titles(eaten)
+  expect drawn_hidden == titles(furred)
+  expect said_overlooked == titles(furred.filter(item => not due.has(item)))
+  cost = 2 * furred.size + 5 * (due.size - eaten.size) + 10 * walked.size
+  expect forecast
+    == if cost == 0 { "All set for the night." } else { "Closing now costs {cost} points." }
+  expect tab.texts(css("#score"))[0] == "Score {max(0, 100 - cost)}"
+}
