@@ -50,6 +50,15 @@ test "the door stays open for someone who forgot the shopping" {
   expect tab.texts(css(".note h2")) == ["Monday"]
 }
 
+test "a single thing in a bag gets the warning, and Escape keeps it" {
+  tab = open_with([at(:milk, 300, 200), at(:jam, 100, 640)])
+  tab.click("Close the door")
+  expect tab.is_visible("Leave the jam out all night?")
+  tab.press("escape")
+  wait(3s)
+  expect tab.texts(css(".note h2")) == ["Monday"]
+}
+
 test "closing the door twice passes one night, and nothing can be moved or undone across it" {
   tab = open_with([at(:milk, 300, 200)])
   tab.focus(piece(:milk))
