@@ -27,21 +27,39 @@ Weeks after the first are dealt at random, and a crowded one may have no perfect
 
 The rules use whole numbers and exact fractions. They treat a round item as having 24 sides.
 
-- A label counts as seen just when three of its five spots face the eye and have a line from it on which no point is in another item (sight.stet). Where the spots are on a label, and the angle that's too shallow to read, are only tested.
-- Food is eaten just when it's on the shelf, due, seen, and touches nothing at any moment of its slide out (lane.stet, night.stet). Which nights it counts as due on is only tested.
-- Closing the door ages each hidden item by exactly one step, and it leaves on the third. An item in sight is either eaten or left exactly as it was (night.stet, week.stet).
-- Moving an item changes no other item, and doesn't change its age or its due day (week.stet).
-- No two items overlap, and each stands wholly on the shelf or in a bag (fridge.stet).
+| What's proved | Where | Where the proof stops |
+|-|-|-|
+| A label counts as seen just when three of its five spots face the eye and have a line from it on which no point is in another item. A spot faces the eye within 75 degrees of straight on, and never beyond 75.6. | sight | That a blocked line stops at the *nearest* thing is only tested. |
+| Each spot is halfway up the item's labeled side, within a millimeter of its surface, and faces outward. | label | How the five are spread across the label that's drawn is only tested. |
+| Food is eaten just when it's on the shelf, due, seen, and touches nothing at any moment of its slide out. Nothing that's wholly behind it or to one side can block it. It's due on its night and every later one. | lane, night, item | |
+| Closing the door ages each hidden item by exactly one step, and it leaves on the third. An item in sight is either eaten or left exactly as it was. No other change to a week alters any fur. | night, week | That one press passes one night, and that Undo can't go back across it, are only tested. |
+| The rules are given all the food on the shelf, and nothing else. | fridge | |
+| An item is called hidden just when it will grow fur that night, and "slides straight out" just when it will be eaten. The food that's listed as in a dinner's way is just what it would touch. | survey | The wording of a complaint, and that the views are given the right day and show these answers, are only tested. |
+| The night's record has one entry for each item, which says what really became of it. Each costs what the rules above say. The score is 100 less those costs, down to 0, and earns stars at 50, 80 and 100. | night, week, score | The report's sentences, and the totals that the views add up, are only tested. |
+| Each morning all of that day's shopping arrives, fresh and in the bags, and nothing else appears. No food is bought twice, or is due before it comes. | shopping, week | If a save was edited to have some of it already, that food doesn't come again. How much is stocked on Monday, and how much is due each night, are only tested. |
+| A move is made just when there's room and the week isn't over. It changes no other item, and doesn't change an age or a due day. | week | Which move a drag or a key asks for is only tested. |
+| No two items overlap, and each stands wholly on the shelf or in a bag. | fridge | |
+| No handler passes a night with food in a bag unless the player has answered yes. | app | The question's words are only tested. Stet's claims about pages are experimental. |
 
-All of these share the table of directions and the shape that `reach` gives each item. That those match real angles, boxes and circles is only tested.
+The proofs share the table of directions, the shape that `reach` gives each item, and the places of the eye, the shelf and the bags. That those match real angles, turned boxes and circles is only tested. The proofs are about calls that return, so they don't rule out a panic.
+
+## What's checked as it runs
+
+- A saved game is refused, and a fresh week starts, if its food overlaps or overhangs, or it has more than seven nights. Its past nights are taken on trust.
+- Some arithmetic and indexes keep their guards. The page also panics if the shop runs out of food, or if the front view finds no order to paint in. No test has reached either.
 
 ## What's only tested
 
-Everything else is only tested: the shopping, the score and the night's report, where a dropped item lands, hints, saving, the controls and all that's drawn. One test checks on generated shelves that the view from the door covers a spot just when the rules call its line blocked, to within a unit of the picture. The page tests include interrupted drags, a second finger, a door that's closed twice, and two tabs that play at once.
+Everything else is only tested: the calendar, best scores, where a dropped item lands, hints, saving, the controls and all that's drawn.
+
+- model.tests compares sight lines and lanes on generated shelves with true circles and boxes. The game may call a miss of 1.2 mm a touch, and a graze of 0.15 mm a miss.
+- perspective.tests checks on generated shelves that the view from the door covers a spot just when the rules call its line blocked, to within a unit of the picture.
+- forecast.tests reads the note, the lanes and the marks on 14 jumbled shelves, two for each day. Then it closes the door, and checks that they came true.
+- The other page tests include interrupted drags, a second finger, a door that's closed twice, full storage, and two tabs that play at once.
 
 ## The code
 
-It's all in site/src.
+It's all in site/src. The shopping's lemmas are in site/src/proofs, and proofs/found has the proofs that took a long search.
 
 | Part | Files |
 |-|-|

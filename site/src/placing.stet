@@ -12,7 +12,7 @@ pub fn nearest(fridge: Fridge, wanted: Item, within: Int = 150) -> Item? {
     fridge.has_room_for(found) and found == Item { ..wanted, center: found.center }
   }
 
-  // Food that's let go over the shelf never lands in a bag, where it would spoil.
+  // Food that's wanted on the shelf is never sent to a bag, where it would spoil.
   claim if result is some(found) and is_over_shelf(wanted.center) { found.is_shelved() }
 
   surface = closest_surface(wanted)
