@@ -29,12 +29,12 @@ The rules use whole numbers and exact fractions. They treat a round item as havi
 
 | What's proved | Where | Where the proof stops |
 |-|-|-|
-| A label counts as seen just when three of its five spots face the eye and have a line from it on which no point is in another item. A spot faces the eye within 75 degrees of straight on, and never beyond 75.6. | sight | That a blocked line stops at the *nearest* thing is only tested. |
+| A label counts as seen just when three of its five spots face the eye and have a line from it on which no point is in another item. A spot on the shelf faces the eye if, from above, it's within 74.9 degrees of straight on, and never beyond 75.6. | sight | That a blocked line stops at the *nearest* thing is only tested. |
 | Each spot is halfway up the item's labeled side, within a millimeter of its surface, and faces outward. | label | How the five are spread across the label that's drawn is only tested. |
 | Food is eaten just when it's on the shelf, due, seen, and touches nothing at any moment of its slide out. Nothing that's wholly behind it or to one side can block it. It's due on its night and every later one. | lane, night, item | |
 | Closing the door ages each hidden item by exactly one step, and it leaves on the third. An item in sight is either eaten or left exactly as it was. No other change to a week alters any fur. | night, week | That one press passes one night, and that Undo can't go back across it, are only tested. |
 | The rules are given all the food on the shelf, and nothing else. | fridge | |
-| An item is called hidden just when it will grow fur that night, and "slides straight out" just when it will be eaten. The food that's listed as in a dinner's way is just what it would touch. | survey | The wording of a complaint, and that the views are given the right day and show these answers, are only tested. |
+| An item is marked as hidden just when it will grow fur that night, and "slides straight out" just when it will be eaten. The food that's listed as in a dinner's way is just what it would touch. | survey | The wording of a complaint, and that the views are given the right day and show these answers, are only tested. |
 | The night's record has one entry for each item, which says what really became of it. Each costs what the rules above say. The score is 100 less those costs, down to 0, and earns stars at 50, 80 and 100. | night, week, score | The report's sentences, and the totals that the views add up, are only tested. |
 | Each morning all of that day's shopping arrives, fresh and in the bags, and nothing else appears. No food is bought twice, or is due before it comes. | shopping, week | If a save was edited to have some of it already, that food doesn't come again. How much is stocked on Monday, and how much is due each night, are only tested. |
 | A move is made just when there's room and the week isn't over. It changes no other item, and doesn't change an age or a due day. | week | Which move a drag or a key asks for is only tested. |
