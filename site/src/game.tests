@@ -1,6 +1,6 @@
 import json
 import test_tabs { css }
-import ./player { open_with, piece }
+import ./player { open_with, piece, sleep_on_it }
 import ./samples { at }
 
 with test_tabs
@@ -18,4 +18,31 @@ test "a move in a tab that slept through two days doesn't erase them" {
   tab.press_in(piece(:milk), "e")
   tab.reload()
   expect tab.texts(css(".note h2")) == ["Wednesday"]
+}
+
+type Step = turn | slide | hint | undo | close_door | new_week | replay
+
+test "whatever is done in a tab that slept, it catches up and leaves the newer game alone" {
+  set_time_limit(120s)
+  step = Step.all[each(0..Step.all.size)]
+  tab = open_with([at(:milk, 300, 200, heading: 12)], day: if step == :replay { 7 } else { 0 })
+  tab.press_in(piece(:milk), "e")
+  newer = json.encode(played_to_wednesday())
+  tab.store(:local, "week", newer, is_heard: false)
+  match step {
+    :turn => tab.press("e")
+    :slide => tab.press("left")
+    :hint => tab.click("Hint")
+    :undo => tab.click("Undo")
+    :close_door => sleep_on_it(tab)
+    :new_week => {
+      tab.click("New week")
+      tab.click(css("#family"))
+    }
+    :replay => tab.click("Replay this week")
+  }
+
+  expect tab.texts(css("h2")) == ["Wednesday"] and tab.is_disabled("Undo")
+  expect tab.stored(:local, "week") == newer
+  expect tab.has_text(css(".toast"), "another tab")
 }
