@@ -1,6 +1,7 @@
 // The game that's being played. It's saved after every move.
 import storage
 import extra/undo
+import widgets/toasts
 import ./item { Item }
 import ./score
 import ./shopping { Household }
@@ -22,21 +23,38 @@ pub live points = score.after(@week.nights)
 pub live best_scores = @saved_scores.value
 pub live can_undo = @history.can_undo() and not @is_closing
 
+// Saves `next` in place of the game that the player saw. A tab that slept may have missed newer
+// saves, and then this only catches up with them, and returns false.
+fn save(take seen: Week, take next: Week) -> Bool {
+  is_current = @saved.change(newest => {
+    if newest != seen { return false }
+    newest = copy next
+    true
+  })
+
+  if not is_current {
+    @history.clear()
+    toasts.show("The game has moved on in another tab, so here it is as it stands.")
+  }
+
+  is_current
+}
+
 pub fn start(household: Household, seed: u32) {
   @history.clear()
-  @saved.set(Week(household, seed))
+  _ = save(@week, Week(household, seed))
 }
 
 pub fn place(item: Item) {
   if @is_closing { return }
   var next = copy @week
   @history.change(edit next, it => it.move(item.food, item.center, item.heading))
-  @saved.set(next)
+  _ = save(@week, next)
 }
 
 pub fn undo_move() {
   var next = copy @week
-  if @can_undo and @history.undo(edit next) { @saved.set(next) }
+  if @can_undo and @history.undo(edit next) { _ = save(@week, next) }
 }
 
 // Returns false if the game is no longer the one that the player closed the door on.
@@ -45,10 +63,11 @@ pub fn pass_night(take evening: Week) -> Bool {
   await sleep(1500ms)
   @is_closing = false
   if @week != evening { return false }
-  evening.close_door()
+  var morning = copy evening
+  morning.close_door()
+  if not save(evening, morning) { return false }
   @history.clear()
-  @saved.set(evening)
-  if evening.is_over() { record(evening.household, score.after(evening.nights)) }
+  if morning.is_over() { record(morning.household, score.after(morning.nights)) }
   true
 }
 

@@ -1,6 +1,6 @@
 import json
 import test_tabs { css }
-import ./player { open_with, piece, sleep_on_it }
+import ./player { open_with, piece, place_of, sleep_on_it }
 import ./samples { at }
 
 with test_tabs
@@ -45,4 +45,22 @@ test "whatever is done in a tab that slept, it catches up and leaves the newer g
   expect tab.texts(css("h2")) == ["Wednesday"] and tab.is_disabled("Undo")
   expect tab.stored(:local, "week") == newer
   expect tab.has_text(css(".toast"), "another tab")
+}
+
+test "a save that's damaged, or that couldn't be written, isn't taken for another tab's" {
+  tab = open_with([at(:milk, 300, 200)])
+  if each(true, false) {
+    tab.store(:local, "week", "mold")
+  } else {
+    tab.set_storage_full(true)
+    tab.press_in(piece(:milk), "e")
+    tab.set_storage_full(false)
+  }
+
+  before = place_of(tab, :milk)
+  tab.press_in(piece(:milk), "e")
+  after = place_of(tab, :milk)
+  expect after != before and tab.count(css(".toast")) == 0
+  tab.reload()
+  expect place_of(tab, :milk) == after
 }
