@@ -94,6 +94,19 @@ test "a hint makes one move, which can be undone" {
   expect place_of(tab, :milk) == "100 640 0"
 }
 
+test "a hint doesn't save a dinner by hiding food that's about to walk out" {
+  set_time_limit(120s)
+  tab = open_with([
+    at(:bacon, 487, 149, heading: 21, age: 2),
+    at(:dumplings, 135, 213, heading: 2, due: 0),
+    at(:mustard, 331, 82, heading: 2),
+    at(:cider, 147, 72, heading: 2, due: 0, age: 2),
+  ])
+  expect tab.texts(css("#forecast")) == ["Closing now costs 5 points."]
+  tab.click("Hint")
+  expect tab.texts(css("#forecast")) == ["All set for the night."]
+}
+
 test "a hint owns up when nothing helps, as with five wide dinners" {
   set_time_limit(120s)
   tab = open_with([
