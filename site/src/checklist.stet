@@ -3,7 +3,6 @@ import icons { Icon }
 import ./evening
 import ./game
 import ./hand
-import ./night
 import ./score
 import ./survey { Status }
 import ./week { day_names }
@@ -11,7 +10,7 @@ import ./week { day_names }
 pub view Checklist() {
   live seen = hand.statuses.count(status => status.is_seen)
   live others = hand.statuses.filter(status => not status.is_due and not status.is_seen)
-  live at_stake = night.outcomes(hand.preview.fridge, game.week.today()).sum(score.cost)
+  live at_stake = score.at_stake(hand.preview.fridge, game.week.today())
 
   <header>
     <h2>{day_names[game.week.today()]}</h2>

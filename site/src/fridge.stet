@@ -93,3 +93,8 @@ pub fn Fridge.with_ages(self, age_of: fn(Item) -> Age?) -> Fridge {
 pub fn Fridge.without(self, food: Food) -> Fridge {
   @with_ages(item => if item.food == food { none } else { item.age })
 }
+
+pub fn Fridge.after_putting(take self, item: Item) -> Fridge {
+  _ = @put(item)
+  self
+}

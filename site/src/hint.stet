@@ -14,6 +14,10 @@ const grid_step = 20
 
 // An item in a place where it leaves less trouble than there is now, if there's one to be found.
 pub fn suggest(fridge: Fridge, today: Day) -> Item? {
+  claim if result is some(moved) {
+    score.at_stake(fridge.after_putting(moved), today) < score.at_stake(fridge, today)
+  }
+
   statuses = survey.statuses(fridge, today)
   trouble_now = statuses.sum(trouble)
   for item in suspects(statuses) {

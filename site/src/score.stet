@@ -41,6 +41,13 @@ pub proof fn charges_for_what_happened(
   }
 }
 
+// What closing the door on this fridge would cost.
+pub fn at_stake(fridge: Fridge, today: Day) -> Int {
+  claim result == fridge.items.values().sum(item => penalty(item, fridge.shelved(), today))
+
+  night.outcomes(fridge, today).sum(cost)
+}
+
 pub fn after(nights: [List<Outcome>]) -> Int {
   claim result == max(0, 100 - nights.sum(report => report.sum(cost)))
   claim 0 <= result <= 100
