@@ -94,7 +94,8 @@ pub fn Fridge.without(self, food: Food) -> Fridge {
   @with_ages(item => if item.food == food { none } else { item.age })
 }
 
-pub fn Fridge.after_putting(take self, item: Item) -> Fridge {
-  _ = @put(item)
-  self
+pub fn Fridge.after_putting(self, item: Item) -> Fridge {
+  var after = copy self
+  _ = after.put(item)
+  after
 }

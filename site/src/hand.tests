@@ -104,7 +104,8 @@ test "a hint doesn't save a dinner by hiding food that's about to walk out" {
   ])
   expect tab.texts(css("#forecast")) == ["Closing now costs 5 points."]
   tab.click("Hint")
-  expect tab.texts(css("#forecast")) == ["All set for the night."]
+  expect tab.texts(css("#forecast")) == ["Closing now costs 2 points."]
+  expect tab.name_of(piece(:bacon)) == "Bacon, in sight"
 }
 
 test "a hint owns up when nothing helps, as with five wide dinners" {

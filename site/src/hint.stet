@@ -3,7 +3,7 @@
 import ./compass { Heading, Point, notches }
 import ./food { Food }
 import ./fridge { Fridge }
-import ./item { Day, Item, shelf }
+import ./item { Day, Item, shelf, walking_age }
 import ./lane
 import ./placing
 import ./score
@@ -12,39 +12,34 @@ import ./survey { Status }
 
 const grid_step = 20
 
-// An item in a place where it leaves less trouble than there is now, if there's one to be found.
+// An item in a place where the night would cost less, if there's one to be found.
 pub fn suggest(fridge: Fridge, today: Day) -> Item? {
   claim if result is some(moved) {
     score.at_stake(fridge.after_putting(moved), today) < score.at_stake(fridge, today)
   }
 
-  statuses = survey.statuses(fridge, today)
-  trouble_now = statuses.sum(trouble)
-  for item in suspects(statuses) {
+  claim if result is some(moved) {
+    fridge.items.get(moved.food) is some(item) and moved.age == item.age and moved.due == item.due
+  }
+
+  cost_now = score.at_stake(fridge, today)
+  for item in suspects(survey.statuses(fridge, today)) {
     rest = survey.statuses(fridge.without(item.food), today)
     best = places_for(item, fridge)
-      .min_by(tried => (trouble_with(tried, rest, today), untidiness(tried, today)))
-    if best is some(moved) and trouble_with(moved, rest, today) < trouble_now { return moved }
+        .min_by(tried => (cost_with(tried, rest, today), untidiness(tried, today)))
+      else continue
+    if score.at_stake(fridge.after_putting(best), today) < cost_now { return best }
   }
 
   none
 }
 
-fn trouble(status: Status) -> Int {
-  if status.item.is_shelved() {
-    weigh(status.is_hidden(), status.is_stuck())
-  } else {
-    score.loss_cost
-  }
-}
-
-fn weigh(is_hidden: Bool, is_stuck: Bool) -> Int {
-  (if is_hidden { score.fur_cost } else { 0 })
-    + (if is_stuck { score.missed_dinner_cost } else { 0 })
-}
-
 // The items that are in trouble or cause it. Wide ones come first, while there's room for them.
 fn suspects(statuses: [Status]) -> List<Item> {
+  claim every item in result {
+    any status in statuses { status.item == item }
+  }
+
   culprits = statuses.filter(it => not it.is_fine()).flat_map(it => it.in_the_way + it.screens())
   statuses
     .filter(it => not it.is_fine() or culprits.has(it.item.food))
@@ -53,6 +48,10 @@ fn suspects(statuses: [Status]) -> List<Item> {
 }
 
 fn places_for(item: Item, fridge: Fridge) -> List<Item> {
+  claim every place in result {
+    place == Item { ..item, center: place.center, heading: place.heading }
+  }
+
   var centers: List<Point> = [item.center]
   for x in 0..=shelf.width() by grid_step {
     for y in 0..=shelf.depth() by grid_step { centers.push(Point { x, y }) }
@@ -81,24 +80,34 @@ fn facing_eye(center: Point) -> Heading {
   best
 }
 
-// The trouble once `added` joins the rest. This is much quicker than a new survey.
-fn trouble_with(added: Item, rest: [Status], today: Day) -> Int {
+// What the food on the shelf costs once `added` joins the rest. This is much quicker than a new
+// survey.
+fn cost_with(added: Item, rest: [Status], today: Day) -> Int {
   shelved = rest.map(it => it.item).filter(it => it.is_shelved())
-  own = weigh(
-    not sight.is_seen(added, shelved),
-    added.is_due(today) and not lane.is_clear(added, shelved),
-  )
-  own + rest.sum(status => trouble_beside(status, added))
+  is_due = added.is_due(today)
+  is_stuck = is_due and not lane.is_clear(added, shelved)
+  price(added, is_due, sight.is_seen(added, shelved), is_stuck)
+    + rest.sum(status => cost_beside(status, added))
 }
 
-fn trouble_beside(status: Status, added: Item) -> Int {
-  if not status.item.is_shelved() { return trouble(status) }
+fn cost_beside(status: Status, added: Item) -> Int {
+  if not status.item.is_shelved() { return 0 }
   lines_left = status.lines.count(line => {
     line.ending == :reaches and sight.follow(line.spot, status.item.food, [added]) == :reaches
   })
 
   is_stuck = status.is_stuck() or (status.is_due and lane.is_in_way(added, status.item))
-  weigh(lines_left < sight.lines_needed, is_stuck)
+  price(status.item, status.is_due, lines_left >= sight.lines_needed, is_stuck)
+}
+
+fn price(item: Item, is_due: Bool, is_seen: Bool, is_stuck: Bool) -> Int {
+  if is_seen {
+    return if is_stuck { score.missed_dinner_cost } else { 0 }
+  }
+
+  score.fur_cost
+    + (if is_due { score.missed_dinner_cost } else { 0 })
+    + (if item.age + 1 == walking_age { score.loss_cost } else { 0 })
 }
 
 // Dinner belongs at the front and the rest at the back, with tall things off to the sides.
