@@ -1,5 +1,5 @@
 import test_tabs { css, open_tab, wait }
-import ./player { open_with, piece, place_of, sleep_on_it }
+import ./player { open_with, pick_up, piece, place_of, point, sleep_on_it }
 import ./samples { at }
 
 with test_tabs
@@ -72,6 +72,16 @@ test "closing the door twice passes one night, and nothing can be moved or undon
   wait(5s)
   tab.click("Open the door on Tuesday")
   expect place_of(tab, :milk) == "300 200 15" and tab.is_disabled("Undo")
+}
+
+test "closing the door with food in hand keeps the note's promise" {
+  tab = open_with([at(:butter, 300, 100, age: 2), at(:milk, 300, 200)])
+  pick_up(tab, 300, 200)
+  point(tab, 500, 100)
+  expect tab.texts(css("#forecast")) == ["All set for the night."]
+  tab.press_in("Close the door", "enter")
+  wait(2s)
+  expect tab.texts(css("dialog h2")) == ["Nothing lost"]
 }
 
 test "two tabs that close the door together pass one night" {
