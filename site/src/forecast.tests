@@ -3,7 +3,7 @@
 import json
 import test_tabs { BrowserTab, css, wait }
 import ./item { Item }
-import ./player { open_with }
+import ./player { open_with, pick_up, point }
 import ./samples { jumble }
 import ./week { Week }
 
@@ -15,11 +15,7 @@ fn marks_just(tab: BrowserTab, selector: Str, items: [Item]) -> Bool {
     and items.all(item => tab.count(css("{selector}[data-food={item.food.name}]")) == 1)
 }
 
-test "every sign on the page comes true that night" with test_tabs {
-  set_time_limit(120s)
-  (today, tries) = (each(0..7), each(8, 30))
-  items = jumble(u32(10 * tries + today), tries).items.values()
-  tab = open_with(items, day: today)
+fn expect_signs_to_come_true(tab: BrowserTab, items: [Item], today: Int) {
   said_due = tab.texts(css("#tonight strong"))
   said_ready = tab.texts(css("#tonight .fine strong"))
   said_overlooked = tab.texts(css("#overlooked strong"))
@@ -31,7 +27,7 @@ test "every sign on the page comes true that night" with test_tabs {
   expect marks_just(tab, ".lane", due)
   expect marks_just(tab, ".lane.missed", due.filter(item => not said_ready.has(item.food.title)))
 
-  tab.click("Close the door")
+  tab.press_in("Close the door", "enter")
   drawn_leaving = tab.texts(css(".leaving .name"))
   wait(2s)
   morning = json.decode<Week>(tab.stored(:local, "week") else "").fridge.items
@@ -51,4 +47,29 @@ test "every sign on the page comes true that night" with test_tabs {
   expect forecast
     == if cost == 0 { "All set for the night." } else { "Closing now costs {cost} points." }
   expect tab.texts(css("#score"))[0] == "Score {max(0, 100 - cost)}"
+}
+
+test "every sign on the page comes true that night" with test_tabs {
+  set_time_limit(120s)
+  (today, tries) = (each(0..7), each(8, 30))
+  items = jumble(u32(10 * tries + today), tries).items.values()
+  tab = open_with(items, day: today)
+  expect_signs_to_come_true(tab, items, today)
+}
+
+test "the signs come true even if something is still being dragged or turned" with test_tabs {
+  set_time_limit(120s)
+  (today, is_turning) = (each(1, 3, 5), each(false, true))
+  items = jumble(u32(today), 12).items.values()
+  tab = open_with(items, day: today)
+  held = items[0]
+  pick_up(tab, F64(held.center.x), F64(held.center.y))
+  if is_turning {
+    tab.pointer_up()
+    tab.hover(css(".knob .cap"))
+    tab.pointer_down()
+  }
+
+  point(tab, 300, if is_turning { 0.0 } else { 320.0 })
+  expect_signs_to_come_true(tab, items, today)
 }
