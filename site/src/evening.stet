@@ -21,6 +21,7 @@ task drop_stale_report {
 pub action close_door() {
   skip if running
 
+  hand.set_down()
   evening = copy game.week
   left_out = evening.fridge.bagged().map(item => item.food)
   if not left_out.is_empty() {
@@ -34,7 +35,6 @@ pub action close_door() {
     if not is_sure { return }
   }
 
-  hand.put_back()
   hand.choose(none)
   @shows_report = await game.pass_night(evening)
 }

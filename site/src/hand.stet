@@ -79,8 +79,12 @@ fn reach_for(wanted: Item, within: Int = 150) {
 }
 
 pub fn let_go(pointer: Int) {
+  if @hold?.pointer == pointer { set_down() }
+}
+
+// Makes the game what the page is showing. Call it before anything that judges the shelf.
+pub fn set_down() {
   held = @hold else return
-  if held.pointer != pointer { return }
   @hold = none
   game.place(held.landing)
 }
@@ -114,7 +118,7 @@ pub fn nudge(toward: Heading, stride: Int) {
 
 pub fn take_hint() {
   if game.is_closing { return }
-  put_back()
+  set_down()
   if hint.suggest(game.week.fridge, game.week.today()) is some(moved) {
     @chosen = moved.food
     game.place(moved)
