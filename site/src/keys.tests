@@ -43,3 +43,25 @@ test "the keys do nothing behind the rules" {
   tab.click("Back to the fridge")
   expect place_of(tab, :milk) == "100 100 0"
 }
+
+test "the keys reach a gap that's not in line with either bag" {
+  tab = open_with([
+    at(:cake, 125, 60),
+    at(:pie, 125, 240),
+    at(:curry, 475, 60),
+    at(:tacos, 475, 240),
+    at(:soup, 188, 600),
+  ])
+  tab.press_in(piece(:soup), "enter")
+  for _ in 0..14 { tab.press("right") }
+  for _ in 0..40 { tab.press("up") }
+  tab.press("enter")
+  tab.reload()
+  expect place_of(tab, :soup) == "300 280 0"
+}
+
+test "the keys can move food by a millimeter, as a drag can" {
+  tab = open_with([at(:butter, 300, 100), at(:milk, 344, 200)])
+  tab.press_in(piece(:milk), "shift+right")
+  expect place_of(tab, :milk) == "345 200 0" and tab.name_of(piece(:butter)) == "Butter, in sight"
+}
