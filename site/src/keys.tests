@@ -1,6 +1,6 @@
-import test_tabs { css }
+import test_tabs { BrowserTab, css }
 import ./player { open_with, pick_up, piece, place_of, point }
-import ./samples { at }
+import ./samples { at, jumble }
 
 with test_tabs
 
@@ -64,4 +64,27 @@ test "the keys can move food by a millimeter, as a drag can" {
   tab = open_with([at(:butter, 300, 100), at(:milk, 344, 200)])
   tab.press_in(piece(:milk), "shift+right")
   expect place_of(tab, :milk) == "345 200 0" and tab.name_of(piece(:butter)) == "Butter, in sight"
+}
+
+fn travel(tab: BrowserTab, distance: Int, backward: Str, forward: Str) {
+  key = if distance < 0 { backward } else { forward }
+  for _ in 0..distance.abs() / 8 { tab.press(key) }
+  for _ in 0..distance.abs() % 8 { tab.press("shift+{key}") }
+}
+
+test "the keys can take the shopping to any place and angle that has room" {
+  set_time_limit(120s)
+  var others = jumble(u32(each(0..6)), 20).items.values()
+  goal = others.pop() else panic("the shelf is empty")
+  tab = open_with(others + [at(goal.food, 125, 633)])
+  tab.press_in(piece(goal.food), "space")
+  travel(tab, 170 - 633, "up", "down")
+  for _ in 0..goal.heading { tab.press("e") }
+  travel(tab, goal.center.x - 125, "left", "right")
+  travel(tab, goal.center.y - 170, "up", "down")
+  tab.press("space")
+  tab.reload()
+  for item in others + [goal] {
+    expect place_of(tab, item.food) == "{item.center.x} {item.center.y} {15 * item.heading}"
+  }
 }
