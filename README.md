@@ -2,7 +2,7 @@
 
 A puzzle about keeping one refrigerator shelf for a week. Pack it so that every label can be seen from the door and tonight's dinner can slide straight out. Each night some food is eaten, each morning more arrives, and whatever was hidden grows fur. After two nights it has eyes, and on the third it walks out.
 
-Drag food from the bags to the shelf, and turn it by its yellow knob, the wheel or the buttons. By keyboard, Tab chooses an item, the arrows slide it, and Q and E turn it. The sight lines and the view from the door follow as you go. When the note has no complaints, close the door. There are three sizes of household, and the game is saved in your browser.
+Drag food from the bags to the shelf, and turn it by its yellow knob, the wheel or the buttons. By keyboard, Tab chooses an item, the arrows slide it (a millimeter at a time with Shift), and Q and E turn it. Enter or Space lifts it over the other food, and sets it down. The sight lines and the view from the door follow as you go. When the note has no complaints, close the door. There are three sizes of household, and the game is saved in your browser.
 
 It's written in Stet, whose pages are experimental. It has been tried only in Chromium.
 

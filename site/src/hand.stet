@@ -5,7 +5,7 @@ import ./compass { Heading, degrees_per_notch }
 import ./food { Food }
 import ./game
 import ./hint
-import ./item { Item }
+import ./item { Item, Surface, left_bag, shelf }
 import ./placing
 import ./shapes { Vector }
 import ./survey
@@ -14,17 +14,15 @@ import ./week { Week }
 // How far an item may shuffle aside to make room for a turn, in millimeters.
 const elbow_room = 45
 
-pub type Grip = body | knob
+// The keys can carry food over the shelf, the bags and the floor between them.
+const kitchen = Surface { ..shelf, front: left_bag.front }
 
-// The pointer asks for `wanted`, and `landing` is the closest that the item can get to it.
-pub data Hold {
-  pointer: Int,
-  grip: Grip,
-  pressed_at: Vector,
-  start: Item,
-  wanted: Item,
-  landing: Item,
-}
+pub type Grip = body | knob
+pub data Drag { pointer: Int, grip: Grip, pressed_at: Vector, start: Item }
+
+// The player asks for `wanted`, and `landing` is the closest that the item can get to it. There's
+// no `drag` if it's carried by the keys.
+pub data Hold { drag: Drag?, wanted: Item, landing: Item }
 
 pub var chosen: Food? = none
 pub var hold: Hold? = none
@@ -33,6 +31,8 @@ pub var hold: Hold? = none
 pub live preview = previewed(game.week, @hold)
 pub live statuses = survey.statuses(@preview.fridge, @preview.today())
 pub live chosen_status = @statuses.first_where(status => status.item.food == @chosen)
+
+pub live is_carrying = @hold is some(hold) and hold.drag is none
 
 fn previewed(take week: Week, held: Hold?) -> Week {
   if held?.landing is some(item) { week.move(item.food, item.center, item.heading) }
@@ -51,18 +51,35 @@ pub fn choose(food: Food?) {
 }
 
 pub fn grab(item: Item, grip: Grip, pointer: Int, pressed_at: Vector) {
-  if game.is_closing or game.week.is_over() { return }
-  if @hold is some(hold) and hold.pointer != pointer { return }
-  @chosen = item.food
-  @hold = Hold { pointer, grip, pressed_at, start: item, wanted: item, landing: item }
+  if @is_carrying { return set_down() }
+  if @hold is none or is_dragged_by(pointer) {
+    take_hold(item, Drag { pointer, grip, pressed_at, start: item })
+  }
 }
+
+pub fn carry_or_set_down(item: Item) {
+  if @hold is none { take_hold(item, none) } else { set_down() }
+}
+
+pub fn stop_carrying() {
+  if @is_carrying { set_down() }
+}
+
+fn take_hold(item: Item, dragged: Drag?) {
+  if game.is_closing or game.week.is_over() { return }
+  @chosen = item.food
+  @hold = Hold { drag: dragged, wanted: item, landing: item }
+}
+
+pub fn is_dragged_by(pointer: Int) -> Bool { @hold?.drag?.pointer == pointer }
 
 pub fn drag(pointer: Int, to: Vector) {
   held = @hold else return
-  if held.pointer != pointer { return }
-  center = Vector.at(held.start.center)
-  match held.grip {
-    :body => reach_for(Item { ..held.wanted, center: (center + to - held.pressed_at).rounded() })
+  dragged = held.drag else return
+  if dragged.pointer != pointer { return }
+  center = Vector.at(dragged.start.center)
+  match dragged.grip {
+    :body => reach_for(Item { ..held.wanted, center: (center + to - dragged.pressed_at).rounded() })
     :knob => {
       notch = ((to - center).angle() / F64(degrees_per_notch)).round().to_int_clamped()
       reach_for(Item { ..held.wanted, heading: compass.turned(0, notch) }, within: elbow_room)
@@ -79,7 +96,7 @@ fn reach_for(wanted: Item, within: Int = 150) {
 }
 
 pub fn let_go(pointer: Int) {
-  if @hold?.pointer == pointer { set_down() }
+  if is_dragged_by(pointer) { set_down() }
 }
 
 // Makes the game what the page is showing. Call it before anything that judges the shelf.
@@ -111,7 +128,12 @@ pub fn turn(clockwise: Int) {
 }
 
 pub fn nudge(toward: Heading, stride: Int) {
-  if @hold is not none { return }
+  if @hold is some(hold) {
+    moved = Item { ..hold.wanted, center: hold.wanted.center.stepped(toward, stride) }
+    if @is_carrying { reach_for(placing.pulled_onto(kitchen, moved)) }
+    return
+  }
+
   item = @chosen_status?.item else return
   game.place(placing.nudged(game.week.fridge, item, toward, stride) else return)
 }

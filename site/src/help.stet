@@ -27,7 +27,9 @@ pub view Help(on.close) {
     </p>
     <details>
       <summary>"Playing by keyboard"</summary>
-      <p>"Choose an item with Tab."</p>
+      <p>
+        "Choose an item with Tab. Enter or Space lifts it over the other food, and sets it down."
+      </p>
       <shortcuts.Sheet commands={keys.commands}/>
     </details>
     <button class="primary" on.click={on.close()}>"Back to the fridge"</button>

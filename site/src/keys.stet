@@ -4,9 +4,9 @@ import ./compass { Heading }
 import ./game
 import ./hand
 
-pub type Action = nudge(Heading) | turn(Int) | undo | let_go
+pub type Action = nudge(Heading) | edge(Heading) | turn(Int) | undo | let_go
 
-// How far an arrow key moves an item, in millimeters.
+// How far an arrow key moves an item, in millimeters. With Shift it's one.
 const stride = 8
 
 pub const commands = [
@@ -14,9 +14,13 @@ pub const commands = [
   Command { id: Action.nudge(compass.rightward), label: "Slide right", keys: "right" },
   Command { id: Action.nudge(compass.backward), label: "Slide back", keys: "up" },
   Command { id: Action.nudge(compass.doorward), label: "Slide forward", keys: "down" },
+  Command { id: Action.edge(compass.leftward), label: "Edge left", keys: "shift+left" },
+  Command { id: Action.edge(compass.rightward), label: "Edge right", keys: "shift+right" },
+  Command { id: Action.edge(compass.backward), label: "Edge back", keys: "shift+up" },
+  Command { id: Action.edge(compass.doorward), label: "Edge forward", keys: "shift+down" },
   Command { id: Action.turn(-1), label: "Turn counterclockwise", keys: "q" },
   Command { id: Action.turn(1), label: "Turn clockwise", keys: "e" },
-  Command { id: Action.let_go, label: "Cancel a drag", keys: "escape" },
+  Command { id: Action.let_go, label: "Put back what's held", keys: "escape" },
   Command { id: Action.undo, label: "Undo", keys: "mod+z" },
 ]
 
@@ -28,6 +32,7 @@ live available = commands.filter(command => hand.chosen_status is not none or co
 pub fn press(event: KeyEvent) {
   match @listener.press(event, @available) else return {
     :nudge(toward) => hand.nudge(toward, stride)
+    :edge(toward) => hand.nudge(toward, 1)
     :turn(clockwise) => hand.turn(clockwise)
     :undo => game.undo_move()
     :let_go => if hand.hold is none { hand.choose(none) } else { hand.put_back() }

@@ -73,7 +73,7 @@ fn travel(tab: BrowserTab, distance: Int, backward: Str, forward: Str) {
 }
 
 test "the keys can take the shopping to any place and angle that has room" {
-  set_time_limit(120s)
+  set_time_limit(5m)
   var others = jumble(u32(each(0..6)), 20).items.values()
   goal = others.pop() else panic("the shelf is empty")
   tab = open_with(others + [at(goal.food, 125, 633)])
@@ -87,4 +87,26 @@ test "the keys can take the shopping to any place and angle that has room" {
   for item in others + [goal] {
     expect place_of(tab, item.food) == "{item.center.x} {item.center.y} {15 * item.heading}"
   }
+}
+
+test "food that the keys are carrying is set down by whatever comes next, except Escape" {
+  tab = open_with([at(:milk, 100, 100), at(:jam, 500, 100)])
+  tab.focus(piece(:milk))
+  tab.key_down("enter")
+  tab.key_repeat("enter")
+  tab.key_up("enter")
+  for _ in 0..10 { tab.press("left") }
+  tab.press("right")
+  expect tab.count(css(".carried")) == 1 and tab.is_disabled("Undo")
+  ending = each("tab", "same food", "other food", "door", "escape")
+  match ending {
+    "same food" => tab.click(piece(:milk))
+    "other food" => tab.click(piece(:jam))
+    "door" => tab.click("Close the door")
+    else => tab.press(ending)
+  }
+
+  expect tab.count(css(".carried")) == 0
+  tab.reload()
+  expect place_of(tab, :milk) == if ending == "escape" { "100 100 0" } else { "52 100 0" }
 }

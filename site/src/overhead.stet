@@ -27,6 +27,11 @@ fn press(event: PointerEvent, item: Item, grip: Grip) {
   if event.button == 0 { hand.grab(item, grip, event.id, point_under(event)) }
 }
 
+fn lift(event: KeyEvent, item: Item) {
+  event.prevent_default()
+  if not event.repeat { hand.carry_or_set_down(item) }
+}
+
 pub view Overhead() {
   var rolled = 0.0
 
@@ -51,7 +56,7 @@ pub view Overhead() {
     on.pointerdown={hand.choose(none)}
     on.pointermove={if hand.hold is not none { hand.drag(event.id, point_under(event)) }}
     on.pointerup={hand.let_go(event.id)}
-    on.pointercancel={if hand.hold?.pointer == event.id { hand.put_back() }}
+    on.pointercancel={if hand.is_dragged_by(event.id) { hand.put_back() }}
   >
     <Cabinet/>
     <Bag bag={left_bag}/>
@@ -71,6 +76,9 @@ pub view Overhead() {
         is_leaving={game.is_closing and status.is_due and status.is_fine()}
         tabindex="0"
         on.focus={hand.choose(status.item.food)}
+        on.blur={hand.stop_carrying()}
+        on.keydown.enter={lift(event, status.item)}
+        on.keydown.space={lift(event, status.item)}
         on.pointerdown={press(event, status.item, :body)}
         on.pointermove={}
         on.wheel={roll(event, status.item)}
@@ -86,7 +94,8 @@ pub view Overhead() {
       </g>
     }
     <Onlooker/>
-    if hand.hold is some(hold) and hold.wanted.center.squared_distance(hold.landing.center) > 400 {
+    if hand.hold is some(hold)
+        and (hand.is_carrying or hold.wanted.center.squared_distance(hold.landing.center) > 400) {
       <polygon
         class="carried"
         points={points(shapes.rim(hold.wanted))}
