@@ -24,6 +24,14 @@ test "the calendar marks today, lists its dinner, and keeps each night's cost" {
   expect tab.texts(css("[aria-current=date] .day")) == ["Tue"]
 }
 
+test "a missed dinner is in the next day's cell of the calendar" {
+  tab = open_tab("/")
+  sleep_on_it(tab)
+  tab.click("Open the door on Tuesday")
+  expect tab.texts(css("#tonight strong")) == ["Lasagna", "Mayo"]
+  expect tab.name_of(css("[aria-current=date] .dinner")) == "lasagna, mayo"
+}
+
 // Each night, the butter's fur costs 2 and the blocked cake 5. Sunday's two purchases spoil,
 // for 20.
 test "the week ends with its totals, and can be replayed" {
