@@ -72,6 +72,17 @@ fn Week.plan(self) -> List<Purchase> { shopping.plan(@household, @seed) }
 
 // What's planned for each night, less any food that was lost before its night came.
 pub fn Week.dinners(self) -> List<List<Food>> {
+  claim result.size == days_in_week
+  claim @is_over() or every food: Food {
+    result[@today()].has(food) == (@fridge.items.get(food) is some(item) and item.is_due(@today()))
+  }
+
+  claim every day, report in @nights {
+    every food: Food {
+      result[day].has(food) == any outcome in report { outcome.food == food and outcome.was_due }
+    }
+  }
+
   purchases = @plan()
   List.filled_by(days_in_week, day => {
     earlier = @nights[..min(day, @nights.size)].flat_map(outcomes => outcomes)
