@@ -103,6 +103,13 @@ test "the page fits a phone's width, and a small laptop's height" {
   expect button.y + button.height <= 650.0
 }
 
+test "a pile of overdue dinners stays inside its cell on a phone" {
+  tab = open_with(samples.jumble(1, 60).items.values(), day: 6)
+  tab.resize(360, 740)
+  expect tab.count(css("#tonight li")) >= 6
+  expect not tab.overflows_horizontally(css("[aria-current=date]"))
+}
+
 test "nothing panics under random use" {
   set_time_limit(5m)
   open_with([at(:milk, 300, 200), at(:jam, 100, 640)]).run_random_steps(60)

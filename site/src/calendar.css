@@ -2,7 +2,7 @@ ol { display: grid; grid-template-columns: repeat(7, minmax(0, 1fr)); gap: 0.25r
 li { display: grid; margin: 0; padding: 0.25rem 0; border-radius: 8px; background: #f4ecd2; text-align: center; align-content: space-between; }
 li[aria-current="date"] { background: var(--bulb); }
 .day { font-size: 0.75rem; font-weight: 700; }
-.dinner { font-size: clamp(0.7rem, 1.2vw, 1rem); white-space: nowrap; }
+.dinner { font-size: clamp(0.7rem, 1.2vw, 1rem); overflow-wrap: anywhere; }
 
 b { color: #0b7346; }
 b.slip { color: #b3202f; }

@@ -4,11 +4,9 @@ import ./score
 import ./week { day_names }
 
 pub view Calendar() {
-  live dinners = game.week.dinners()
-
   <ol aria-label="This week's dinners">
     for day, name in day_names key day {
-      dinner = @dinners[day]
+      dinner = game.week.dinner(day)
       <li aria-current={if day == game.week.nights.size { "date" } else { "false" }}>
         <span class="day">
           {name.first_bytes(3)}

@@ -70,25 +70,26 @@ pub fn Week.today(self) -> Day {
 
 fn Week.plan(self) -> List<Purchase> { shopping.plan(@household, @seed) }
 
-// What's planned for each night, less any food that was lost before its night came.
-pub fn Week.dinners(self) -> List<List<Food>> {
-  claim result.size == days_in_week
-  claim @is_over() or every food: Food {
-    result[@today()].has(food) == (@fridge.items.get(food) is some(item) and item.is_due(@today()))
+// What's due on a night. For one that's to come, that's its plan, less any food that's been lost.
+pub fn Week.dinner(self, day: Day) -> List<Food> {
+  claim if day == @nights.size {
+    (every food in result { @fridge.items.has(food) })
+      and every food, item in @fridge.items { result.has(food) == item.is_due(day) }
   }
 
-  claim every day, report in @nights {
+  claim if @nights.get(day) is some(report) {
     every food: Food {
-      result[day].has(food) == any outcome in report { outcome.food == food and outcome.was_due }
+      result.has(food) == any outcome in report { outcome.food == food and outcome.was_due }
     }
   }
 
-  purchases = @plan()
-  List.filled_by(days_in_week, day => {
-    earlier = @nights[..min(day, @nights.size)].flat_map(outcomes => outcomes)
-    lost = earlier.filter(it => it.is_lost()).map(it => it.food)
-    purchases.filter(it => it.due == day and not lost.has(it.food)).map(it => it.food)
-  })
+  if @nights.get(day) is some(report) { return report.filter(it => it.was_due).map(it => it.food) }
+  if day == @today() {
+    return @fridge.items.values().filter(it => it.is_due(day)).map(it => it.food)
+  }
+
+  lost = @nights.flat_map(report => report).filter(it => it.is_lost()).map(it => it.food)
+  @plan().filter(it => it.due == day and not lost.has(it.food)).map(it => it.food)
 }
 
 // Does nothing if there's no room there, or the week is over.

@@ -50,12 +50,12 @@ test "a week starts even if its first scatter leaves no room" {
   expect Week(:family, 201).fridge.shelved().size == Household.family.stocked
 }
 
-test "food that spoils is taken off later dinners" {
+test "food that spoils is taken off later dinners, and food that's missed is added" {
   var week = Week(:roommates, 278)
-  expect week.dinners()[..2] == [[:lasagna, :pudding], [:mayo, :dumplings]]
+  expect week.dinner(0) == [:lasagna, :pudding] and week.dinner(1) == [:mayo, :dumplings]
   expect week.fridge.bagged().any(item => item.food == :dumplings)
   week.close_door()
-  expect week.dinners()[..2] == [[:lasagna, :pudding], [:mayo]]
+  expect week.dinner(0) == [:lasagna, :pudding] and week.dinner(1) == [:lasagna, :mayo]
 }
 
 // This week's plan has lasagna on Wednesday.
@@ -63,7 +63,14 @@ test "furry food stays on later dinners until it walks out" {
   (age, dinner) = each((1, List.filled(1, Food.lasagna)), (2, List<Food>()))
   var week = week_with([at(:lasagna, 300, 200, heading: 12, due: 2, age: age)])
   week.close_door()
-  expect week.dinners()[2] == dinner
+  expect week.dinner(2) == dinner
+}
+
+test "food that spoils is taken off a dinner that's still days away" {
+  var week = week_with([at(:lasagna, 125, 633, due: 2)])
+  expect week.dinner(2) == [:lasagna]
+  week.close_door()
+  expect week.dinner(2).is_empty()
 }
 
 test "a move is made if there's room, and otherwise changes nothing" {
