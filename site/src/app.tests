@@ -1,5 +1,5 @@
 import test_tabs { css, open_tab, wait }
-import ./player { open_with, sleep_on_it }
+import ./player { open_with, piece, sleep_on_it }
 import ./samples { at }
 
 with test_tabs
@@ -51,6 +51,14 @@ test "the week ends with its totals, and can be replayed" {
   expect tab.texts(css("#score, .note h2")) == ["Score 100", "Monday"]
   expect tab.texts(css(".piece .name"))
     == Week(:solo, 1).fridge.items.keys().map(it => Text(it.title))
+}
+
+test "Sunday's missed dinner isn't shown as clear to slide out once the week is over" {
+  tab = open_with([at(:cake, 300, 60, due: 6), at(:bacon, 300, 300, due: 6)], day: 6)
+  expect tab.texts(css(".lane")) == ["blocked", "clear"]
+  sleep_on_it(tab)
+  tab.click("See how the week went")
+  expect tab.texts(css(".lane")).is_empty() and tab.name_of(piece(:cake)) == "Cake, in sight"
 }
 
 test "the best score is kept, whether this week beats it or not" {
