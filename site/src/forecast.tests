@@ -3,7 +3,7 @@
 import json
 import test_tabs { BrowserTab, css, wait }
 import ./item { Item }
-import ./player { open_with, pick_up, point }
+import ./player { open_with, pick_up, piece, point }
 import ./samples { jumble }
 import ./week { Week }
 
@@ -72,4 +72,16 @@ test "the signs come true even if something is still being dragged or turned" wi
 
   point(tab, 300, if is_turning { 0.0 } else { 320.0 })
   expect_signs_to_come_true(tab, items, today)
+}
+
+test "a finished week promises no dinner, and offers no move" with test_tabs {
+  set_time_limit(120s)
+  items = jumble(u32(each(0..3)), 12).items.values()
+  tab = open_with(items, day: 7)
+  for item in items {
+    tab.press_in(piece(item.food), "enter")
+    expect tab.count(css(".lane, .knob, .carried")) == 0
+    said = tab.name_of(piece(item.food))
+    expect not said.contains("slides") and not said.contains("blocked")
+  }
 }
