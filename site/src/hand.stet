@@ -29,8 +29,16 @@ pub var hold: Hold? = none
 
 // The game as it would be if the player let go now.
 pub live preview = previewed(game.week, @hold)
-pub live statuses = survey.statuses(@preview.fridge, @preview.today())
-pub live chosen_status = @statuses.first_where(status => status.item.food == @chosen)
+
+// Once the week is over, nothing is due and nothing can be handled.
+pub live statuses = if @preview.is_over() {
+  survey.final_statuses(@preview.fridge)
+} else {
+  survey.statuses(@preview.fridge, @preview.today())
+}
+
+pub live chosen_status =
+  @statuses.first_where(status => status.item.food == @chosen and not @preview.is_over())
 
 pub live is_carrying = @hold is some(hold) and hold.drag is none
 

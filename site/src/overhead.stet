@@ -37,7 +37,7 @@ pub view Overhead() {
 
   // Over anything but the chosen item, the wheel is left to scroll the page.
   fn roll(event: PointerEvent, item: Item) {
-    if hand.chosen != item.food { return }
+    if hand.chosen_status?.item.food != item.food { return }
     event.prevent_default()
     @rolled += event.dy
     if @rolled.abs() < wheel_notch { return }

@@ -1,7 +1,7 @@
 // How each item stands with the rules. Everything that the page shows is drawn from this.
 import ./food { Food }
 import ./fridge { Fridge }
-import ./item { Day, Item }
+import ./item { Day, Item, days_in_week }
 import ./lane
 import ./night
 import ./sight { Line }
@@ -45,6 +45,12 @@ pub fn statuses(fridge: Fridge, today: Day) -> List<Status> {
 
   shelved = fridge.shelved()
   fridge.items.values().map(item => status_of(item, shelved, today))
+}
+
+// How the food stands after the last night, when no dinner is still to come.
+pub fn final_statuses(fridge: Fridge) -> List<Status> {
+  statuses(fridge, days_in_week - 1)
+    .map(status => Status { ..status, is_due: false, in_the_way: [] })
 }
 
 fn status_of(item: Item, shelved: [Item], today: Day) -> Status {
