@@ -29,7 +29,7 @@ The rules use whole numbers and exact fractions. They treat a round item as havi
 
 | What's proved | Where | Where the proof stops |
 |-|-|-|
-| A label counts as seen just when three of its five spots face the eye and have a line from it on which no point is in another item. A spot on the shelf faces the eye if, from above, it's within 74.9 degrees of straight on, and never beyond 75.6. | sight | That a blocked line stops at the *nearest* thing is only tested. |
+| A label counts as seen just when three of its five spots face the eye and have a line from it on which no point is in another item. A spot on the shelf faces the eye if, from above, it's within 74.9 degrees of straight on, and never beyond 75.6. A blocked line stops at the nearest thing in its way. | sight | |
 | Each spot is halfway up the item's labeled side, within a millimeter of its surface, and faces outward. | label | How the five are spread across the label that's drawn is only tested. |
 | Food is eaten just when it's on the shelf, due, seen, and touches nothing at any moment of its slide out. Nothing that's wholly behind it or to one side can block it. It's due on its night and every later one. | lane, night, item | |
 | Closing the door ages each hidden item by exactly one step, and it leaves on the third. An item in sight is either eaten or left exactly as it was. No other change to a week alters any fur. | night, week | That one press passes one night, and that Undo can't go back across it, are only tested. |

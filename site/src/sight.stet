@@ -33,6 +33,10 @@ pub spec fn passes_through(spot: Spot, item: Item, at: Fraction) -> Bool {
       <= item.food.pack.height * at.whole
 }
 
+spec fn is_clear_until(spot: Spot, item: Item, stop: Fraction) -> Bool {
+  every at: Fraction { not (at.is_before(stop) and passes_through(spot, item, at)) }
+}
+
 pub spec fn is_unblocked(spot: Spot, owner: Food, shelved: [Item]) -> Bool {
   every other in shelved {
     other.food == owner or every at: Fraction { not passes_through(spot, other, at) }
@@ -54,7 +58,9 @@ pub fn faces_eye(spot: Spot) -> Bool {
 
 fn first_hit(spot: Spot, item: Item) -> Fraction? {
   claim (result is none) == every at: Fraction { not passes_through(spot, item, at) }
-  claim if result is some(hit) { passes_through(spot, item, hit) }
+  claim if result is some(hit) {
+    passes_through(spot, item, hit) and is_clear_until(spot, item, hit)
+  }
 
   top = item.food.pack.height
   var gaps = item.footprint().line_gaps(eye, spot.point)
@@ -72,6 +78,11 @@ pub fn follow(spot: Spot, owner: Food, shelved: [Item]) -> Ending {
   claim if result is :blocked(screen, at) {
     screen != owner
       and any other in shelved { other.food == screen and passes_through(spot, other, at) }
+  }
+
+  // And the line is drawn through nothing on its way there.
+  claim if result is :blocked(_, stop) {
+    every other in shelved { other.food == owner or is_clear_until(spot, other, stop) }
   }
 
   if not faces_eye(spot) { return :turned_away }
