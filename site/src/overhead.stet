@@ -126,8 +126,8 @@ view Knob(item: Item) {
 // The strip of shelf that tonight's food sweeps on its way out.
 view Lane(status: Status) {
   live rim = shapes.rim(status.item)
-  live left = @rim.min_by(corner => corner.x) else Vector {}
-  live right = @rim.max_by(corner => corner.x) else Vector {}
+  live left = @rim.min_by(corner => corner.x) else panic("a rim has corners")
+  live right = @rim.max_by(corner => corner.x) else panic("a rim has corners")
 
   // A blocked lane runs further, so that its word isn't printed over that of the dinner in its way.
   live end = F64(shelf.front) + if status.is_stuck() { 74.0 } else { 30.0 }

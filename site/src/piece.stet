@@ -32,7 +32,8 @@ pub view Piece(status: Status, is_chosen: Bool, is_leaving: Bool, ...g) {
 
 // Marks hidden food by more than its color. It sits on the rim, at the top right.
 view Alarm(item: Item) {
-  live corner = shapes.rim(item, inset: 7).max_by(point => point.x - point.y) else Vector {}
+  live corner =
+    shapes.rim(item, inset: 7).max_by(point => point.x - point.y) else panic("a rim has corners")
 
   <g class="alarm" transform="translate({@corner.svg()})">
     <circle r="11"/><text y="5.5">"?"</text>

@@ -38,7 +38,7 @@ fn closest_surface(item: Item) -> Surface {
 
   [shelf, left_bag, right_bag].min_by(
     surface => pulled_onto(surface, item).center.squared_distance(item.center)
-  ) else shelf
+  ) else panic("there are three surfaces")
 }
 
 pub fn pulled_onto(surface: Surface, item: Item) -> Item {
