@@ -108,6 +108,17 @@ test "a hint doesn't save a dinner by hiding food that's about to walk out" {
   expect tab.name_of(piece(:bacon)) == "Bacon, in sight"
 }
 
+test "a hint during a drag mends the shelf that's shown" {
+  set_time_limit(120s)
+  tab = open_with([at(:butter, 300, 100), at(:milk, 500, 200)])
+  pick_up(tab, 500, 200)
+  point(tab, 300, 200)
+  tab.press_in("Hint", "enter")
+  expect tab.count(css(".toast")) == 0 and tab.texts(css("#forecast")) == ["All set for the night."]
+  tab.press("ctrl+z")
+  expect place_of(tab, :milk) == "300 200 0" and place_of(tab, :butter) == "300 100 0"
+}
+
 test "a hint owns up when nothing helps, as with five wide dinners" {
   set_time_limit(120s)
   tab = open_with([
