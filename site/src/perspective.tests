@@ -41,9 +41,15 @@ fn expect_picture_to_match_lines(shelved: [Item]) {
       point = project(Vector.at(line.spot.point), line.spot.height)
       label = wall(near_label(item), 0, item.food.pack.height)
       expect offsets.any(offset => covers(label, point + offset))
-      expect offsets.any(
-        offset => is_painted_over(point + offset, items[i + 1..]) == (line.ending != :reaches)
-      )
+
+      // Beyond the item's own outline, what blocks the line shows whichever was painted first.
+      screens = items.filter(it => line.ending is :blocked(food, _) and it.food == food)
+      expect offsets.any(offset => {
+        near = point + offset
+        is_covered = is_painted_over(near, items[i + 1..])
+          or (is_painted_over(near, screens) and not is_painted_over(near, [item]))
+        is_covered == (line.ending != :reaches)
+      })
     }
   }
 }
@@ -54,4 +60,12 @@ test "the picture covers a spot just when the rules say that its line is blocked
 
 test "the picture matches the lines on a crammed shelf too" (seed: u32) {
   expect_picture_to_match_lines(jumble(seed, 400).shelved())
+}
+
+test "the picture matches a line that's blocked just where two outlines meet" {
+  (cream, lemonade) = (at(:cream, 64, 165), at(:lemonade, 54, 281))
+  expect (silhouette(lemonade).right - silhouette(cream).left).abs() < 0.5
+  expect sight.lines(cream, [lemonade])[0].ending is :blocked(:lemonade, _)
+  expect_picture_to_match_lines([lemonade, cream])
+  expect_picture_to_match_lines(jumble(514829076, 400).shelved())
 }
