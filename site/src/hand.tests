@@ -130,6 +130,7 @@ test "a hint owns up when nothing helps, as with five wide dinners" {
   ])
   tab.click("Hint")
   expect tab.has_text(css(".toast"), "I'm stumped") and tab.is_disabled("Undo")
+  expect not tab.bounding_box(css(".toast")).overlaps(tab.bounding_box("Close the door"))
 }
 
 test "a box in a tight spot turns on to the next angle that fits" {
