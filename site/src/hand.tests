@@ -119,7 +119,7 @@ test "a hint during a drag mends the shelf that's shown" {
   expect place_of(tab, :milk) == "300 200 0" and place_of(tab, :butter) == "300 100 0"
 }
 
-test "a hint owns up when nothing helps, as with five wide dinners" {
+test "a hint owns up when nothing helps, and covers none of the day's buttons" {
   set_time_limit(120s)
   tab = open_with([
     at(:lasagna, 74, 290, due: 0),
@@ -128,9 +128,12 @@ test "a hint owns up when nothing helps, as with five wide dinners" {
     at(:chicken, 524, 290, due: 0),
     at(:cake, 300, 60, due: 0),
   ])
+  (width, height) = each((1280, 800), (1366, 650), (360, 740))
+  tab.resize(width, height)
   tab.click("Hint")
   expect tab.has_text(css(".toast"), "I'm stumped") and tab.is_disabled("Undo")
-  expect not tab.bounding_box(css(".toast")).overlaps(tab.bounding_box("Close the door"))
+  toast = tab.bounding_box(css(".toast"))
+  expect not tab.bounding_boxes(css(".toolbar button, .note button")).any(it => it.overlaps(toast))
 }
 
 test "a box in a tight spot turns on to the next angle that fits" {
