@@ -25,6 +25,9 @@ header button:hover { background: var(--dusk); }
 .front { grid-area: front; justify-self: center; width: min(100%, max(22rem, (100dvh - 31rem) * 2.37)); }
 .tools { grid-area: tools; }
 
+/* In their usual corner, toasts would cover the button that closes the door. */
+.notices { --toasts-inset: 0.5rem auto auto 1rem; }
+
 /* The note takes the height that's left, so the page keeps still as its lists change. */
 .note {
   grid-area: note;

@@ -46,6 +46,6 @@ view Page() {
     if @shows_help { <Help on.close={@shows_help = false}/> }
     <evening.Report/>
     <dialog.ConfirmDialog/>
-    <toasts.ToastList/>
+    <toasts.ToastList class="notices"/>
   </main>
 }
