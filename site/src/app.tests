@@ -111,10 +111,12 @@ test "the page fits a phone's width, and a small laptop's height" {
   expect button.y + button.height <= 650.0
 }
 
-test "a pile of overdue dinners stays inside its cell on a phone" {
-  tab = open_with(samples.jumble(1, 60).items.values(), day: 6)
+test "a pile of overdue dinners stays inside its cell, and leaves room for the note's lists" {
+  tab = open_with(samples.jumble(1, 400).items.values(), day: 6)
+  expect tab.count(css("#tonight li")) == 14
+  tab.resize(1366, 650)
+  expect tab.bounding_box(css(".lists")).height >= 100.0
   tab.resize(360, 740)
-  expect tab.count(css("#tonight li")) >= 6
   expect not tab.overflows_horizontally(css("[aria-current=date]"))
 }
 

@@ -3,6 +3,7 @@ li { display: grid; margin: 0; padding: 0.25rem 0; border-radius: 8px; backgroun
 li[aria-current="date"] { background: var(--bulb); }
 .day { font-size: 0.75rem; font-weight: 700; }
 .dinner { font-size: clamp(0.7rem, 1.2vw, 1rem); overflow-wrap: anywhere; }
+.dinner.crowded { font-size: 0.7rem; line-height: 1.15; }
 
 b { color: #0b7346; }
 b.slip { color: #b3202f; }
