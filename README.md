@@ -11,6 +11,12 @@ It's written in Stet, whose pages are experimental. It has been tried only in Ch
     stet prove          # proves the claims
     stet release        # writes the site to site/dist
 
+## Questions for the owner
+
+- **Should every week be winnable?** Nothing checks that a deal has a perfect packing. A search that repacked 12 weeks of each size scored 98 to 100 for one person, 77 to 98 for roommates, and 9 to 68 for a full house. It got 98 in the first week, which everyone plays. A person may do better. The alternative is less shopping, or lower marks for stars.
+- **May the door close on a blocked dinner?** SPEC.md says that it "must have a clear straight path out". Here it's missed, and costs points. Refusing to close would be stricter, but could leave a player stuck.
+- **Is one clear line enough?** SPEC.md asks for an unblocked line, and the page asks for three of five. So food with a corner of its label showing still grows fur. One line would make the game easier.
+
 ## The rules
 
 SPEC.md leaves a good deal open. These are the readings that the page keeps.
@@ -20,8 +26,10 @@ SPEC.md leaves a good deal open. These are the readings that the page keeps.
 - **Hidden food ages one step a night,** and food in sight doesn't age. Fur never goes away.
 - **Food that's left in a bag** is thrown out overnight, after a warning.
 - **A week starts at 100 points.** A step of fur costs 2, a missed dinner 5, and food that's lost 10. It takes 50, 80 and 100 points to earn one, two and three stars.
+- **Food that's still held** is set down where it's shown when the door closes, or a hint is asked for.
+- **Tabs share one game.** A tab that slept through another's moves catches up at its next change, and drops that change.
 
-Weeks after the first are dealt at random, and a crowded one may have no perfect packing. Hint looks only one move ahead.
+Weeks after the first are dealt at random. Hint looks only one move ahead.
 
 ## What's proved
 
@@ -36,6 +44,8 @@ The rules use whole numbers and exact fractions. They treat a round item as havi
 | The rules are given all the food on the shelf, and nothing else. | fridge | |
 | An item is marked as hidden just when it will grow fur that night, and "slides straight out" just when it will be eaten. The food that's listed as in a dinner's way is just what it would touch. | survey | The wording of a complaint, and that the views are given the right day and show these answers, are only tested. |
 | The night's record has one entry for each item, which says what really became of it. Each costs what the rules above say. The score is 100 less those costs, down to 0, and earns stars at 50, 80 and 100. | night, week, score | The report's sentences, and the totals that the views add up, are only tested. |
+| The cost that the note forecasts is what the rules charge for that shelf. A hint's move always lowers it. | score, hint | That a hint finds a move at all is only tested, and it can miss one. |
+| The calendar's dinner for tonight is just the food that's due, and for a past night just what its record says was due. | week | Nights to come, and what the calendar draws, are only tested. |
 | Each morning all of that day's shopping arrives, fresh and in the bags, and nothing else appears. No food is bought twice, or is due before it comes. | shopping, week | If a save was edited to have some of it already, that food doesn't come again. How much is stocked on Monday, and how much is due each night, are only tested. |
 | A move is made just when there's room and the week isn't over. It changes no other item, and doesn't change an age or a due day. | week | Which move a drag or a key asks for is only tested. |
 | No two items overlap, and each stands wholly on the shelf or in a bag. | fridge | |
@@ -50,12 +60,14 @@ The proofs share the table of directions, the shape that `reach` gives each item
 
 ## What's only tested
 
-Everything else is only tested: the calendar, best scores, where a dropped item lands, hints, saving, the controls and all that's drawn.
+Everything else is only tested: best scores, where a dropped item lands, saving, the controls and all that's drawn.
 
 - model.tests compares sight lines and lanes on generated shelves with true circles and boxes. The game may call a miss of 1.2 mm a touch, and a graze of 0.15 mm a miss.
 - perspective.tests checks on generated shelves that the view from the door covers a spot just when the rules call its line blocked, to within a unit of the picture.
-- forecast.tests reads the note, the lanes and the marks on 14 jumbled shelves, two for each day. Then it closes the door, and checks that they came true.
-- The other page tests include interrupted drags, a second finger, a door that's closed twice, full storage, and two tabs that play at once.
+- forecast.tests reads the note, the lanes and the marks on 14 jumbled shelves, two for each day, and on six more in the middle of a drag or a turn. Then it closes the door, and checks that they came true.
+- keys.tests carries food by keyboard to an exact place and angle on six jumbled shelves.
+- shopping.tests keeps one seed's deal for each household, since a save holds only the seed of the shopping that's to come.
+- The other page tests include interrupted drags, a second finger, a door that's closed twice, full storage, two tabs that play at once, and a tab that missed another's saves.
 
 ## The code
 
