@@ -15,7 +15,12 @@ pub view Calendar() {
             <Mark cost={outcomes.sum(score.cost)}/>
           }
         </span>
-        <span class="dinner" class.crowded={dinner.size > 3} role="img" aria-label={dinner.map(food => food.name).join(", ")}>
+        <span
+          class="dinner"
+          class.crowded={dinner.size > 3}
+          role="img"
+          aria-label={dinner.map(food => food.name).join(", ")}
+        >
           {dinner.map(food => food.picture).join("")}
         </span>
       </li>
