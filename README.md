@@ -11,12 +11,6 @@ It's written in Stet, whose pages are experimental. It has been tried only in Ch
     stet prove          # proves the claims
     stet release        # writes the site to site/dist
 
-## Questions for the owner
-
-- **Should every week be winnable?** Nothing checks that a deal has a perfect packing. A search that repacked 12 weeks of each size scored 98 to 100 for one person, 77 to 98 for roommates, and 9 to 68 for a full house. It got 98 in the first week, which everyone plays. A person may do better. The alternative is less shopping, or lower marks for stars.
-- **May the door close on a blocked dinner?** SPEC.md says that it "must have a clear straight path out". Here it's missed, and costs points. Refusing to close would be stricter, but could leave a player stuck.
-- **Is one clear line enough?** SPEC.md asks for an unblocked line, and the page asks for three of five. So food with a corner of its label showing still grows fur. One line would make the game easier.
-
 ## The rules
 
 SPEC.md leaves a good deal open. These are the readings that the page keeps.
@@ -26,10 +20,18 @@ SPEC.md leaves a good deal open. These are the readings that the page keeps.
 - **Hidden food ages one step a night,** and food in sight doesn't age. Fur never goes away.
 - **Food that's left in a bag** is thrown out overnight, after a warning.
 - **A week starts at 100 points.** A step of fur costs 2, a missed dinner 5, and food that's lost 10. It takes 50, 80 and 100 points to earn one, two and three stars.
-- **Food that's still held** is set down where it's shown when the door closes, or a hint is asked for.
+- **Food that's still held** is set down where it's shown when the door closes, a hint or a plan is asked for, or a plan is carried out.
 - **Tabs share one game.** A tab that slept through another's moves catches up at its next change, and drops that change.
 
-Weeks after the first are dealt at random. Hint looks only one move ahead.
+Weeks after the first are dealt at random. Hint is free, and looks only one move ahead.
+
+### Show me how
+
+- **A plan** gives every item a place and an angle at which tonight costs nothing. Failing that, it's the cheapest that was found, if that beats the shelf as it stands, and it may leave food in a bag. It never moves an item that could stay put, with the rest unchanged, at no extra cost.
+- **The search** takes five seconds at most, and any change to the game cancels it. The same shelf on the same day gets the same plan.
+- **Each item that's away from its place or angle** has a dashed outline there. Food that's dragged, or carried by the keys, to within 15 mm of its outline's center snaps to it if there's room. Turning and sliding don't snap. "Do it for me" moves everything at once, as one step to undo.
+- **A plan lasts** through moves, hints and Undo. It ends when it's hidden, the door closes, a week is started or replayed, the page is reloaded, or another tab changes the game.
+- **A day on which a plan was shown is helped,** and a week with such a day sets no best score. Points and stars are the same. The player is asked before a week's first plan. A new or replayed week starts unhelped, and so does a game that was saved before there were plans.
 
 ## What's proved
 
