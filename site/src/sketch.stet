@@ -1,0 +1,197 @@
+// A shelf that's quick to judge again after one item has moved, for the search to try moves on. It
+// works out the rules' geometry in floats, and remembers what each item does to each other one.
+// Nothing is proved of it, so the real rules check whatever is found here.
+import ./compass { notches, unit }
+import ./item { Day, Item, walking_age }
+import ./label
+import ./lane
+import ./score
+import ./sight
+
+// Every footprint is the same on opposite sides, so half of the headings describe it.
+const axes = notches / 2
+
+data Pair { x: F64, y: F64 }
+
+const directions = List.filled_by(axes, axis => {
+  toward = compass.direction(axis)
+  Pair { x: F64(toward.x), y: F64(toward.y) }
+})
+
+const eye = Pair { x: F64(sight.eye.x), y: F64(sight.eye.y) }
+
+// An item, with what the rules ask about it worked out once.
+data Body {
+  item: Item,
+  is_shelved: Bool,
+  center: Pair,
+  // In thousandths of a millimeter, along each axis.
+  reaches: List<F64>,
+  // No corner is further than this from the center, in millimeters.
+  radius: F64,
+  height: F64,
+  // Just those that face the eye.
+  spots: List<Pair>,
+}
+
+fn Body.of(item: Item) -> Body {
+  patch = item.footprint()
+  reaches = List.filled_by(axes, axis => F64(patch.reach(axis)))
+  var furthest = 0.0, spots = List<Pair>()
+  for reach in reaches { furthest = max(furthest, reach) }
+  for spot in label.spots(item) {
+    if sight.faces_eye(spot) {
+      spots.push(Pair { x: F64(spot.point.x), y: F64(spot.point.y) })
+    }
+  }
+
+  Body {
+    item,
+    is_shelved: item.is_shelved(),
+    center: Pair { x: F64(item.center.x), y: F64(item.center.y) },
+    reaches,
+    // A corner between two axes sticks out by under 1%.
+    radius: 1.02 * furthest / F64(unit),
+    height: F64(item.food.pack.height),
+    spots,
+  }
+}
+
+// How far two bodies would have to be pulled apart, in millimeters. It's 0 just when they are
+// apart.
+fn Body.overlap(self, other: Body) -> F64 {
+  (x, y) = (@center.x - other.center.x, @center.y - other.center.y)
+  around = @radius + other.radius
+  if x * x + y * y > around * around { return 0.0 }
+  var least = around * F64(unit)
+  for axis, toward in directions {
+    depth = @reaches[axis] + other.reaches[axis] - (x * toward.x + y * toward.y).abs()
+    if depth < 0.0 { return 0.0 }
+    least = min(least, depth)
+  }
+
+  1.0 + least / F64(unit)
+}
+
+// Whether a straight trip meets this body, from the fraction `after` of the way on. What makes the
+// trip is a point, or else something with the given reaches.
+fn Body.is_met(self, start: Pair, end: Pair, after: F64, mover: [F64]) -> Bool {
+  var from = after, to = 1.0
+  for axis, toward in directions {
+    reach = @reaches[axis] + mover[axis]
+    offset = (@center.x - start.x) * toward.x + (@center.y - start.y) * toward.y
+    speed = (end.x - start.x) * toward.x + (end.y - start.y) * toward.y
+    if speed == 0.0 {
+      if offset.abs() > reach { return false }
+    } else {
+      ahead = if speed > 0.0 { reach } else { -reach }
+      from = max(from, (offset - ahead) / speed)
+      to = min(to, (offset + ahead) / speed)
+      if from > to { return false }
+    }
+  }
+
+  true
+}
+
+const no_reach = List.filled(axes, 0.0)
+
+// The lines to the other's label that this one blocks, with a bit for each.
+fn Body.screens(self, other: Body) -> u8 {
+  label_height = other.height / 2.0
+  if @height < label_height or @center.y + @radius < other.center.y - other.radius { return 0 }
+
+  // Every line runs downhill, so it passes over this body for the first part of its way.
+  after = max(0.0, (F64(sight.eye_height) - @height) / (F64(sight.eye_height) - label_height))
+  var blocked: u8 = 0
+  for i, spot in other.spots {
+    (x, y) = (spot.x - eye.x, spot.y - eye.y)
+    aside = (@center.x - eye.x) * y - (@center.y - eye.y) * x
+    if aside * aside <= @radius * @radius * (x * x + y * y)
+        and @is_met(eye, spot, after, no_reach) {
+      blocked |= 1 << i
+    }
+  }
+
+  blocked
+}
+
+fn Body.is_in_way_of(self, dinner: Body) -> Bool {
+  if (@center.x - dinner.center.x).abs() > @radius + dinner.radius { return false }
+  exit = Pair { x: dinner.center.x, y: F64(lane.exit(dinner.item).y) }
+  @is_met(dinner.center, exit, 0.0, dinner.reaches)
+}
+
+// What one item does to another.
+data Harm { screened: u8 = 0, is_in_way: Bool = false, overlap: F64 = 0.0 }
+
+pub type Sketch {
+  today: Day,
+  bodies: List<Body>,
+  // It has a row for each item that's harmed, and a column for each that does the harm.
+  harms: List<Harm>,
+}
+
+pub fn Sketch.new(items: [Item], today: Day) -> Sketch {
+  harms = List.filled(items.size * items.size, Harm {})
+  var sketch = Sketch { today, bodies: items.map(Body.of), harms }
+  for i, item in items { sketch.put(i, item) }
+  sketch
+}
+
+pub fn Sketch.item(self, i: Int) -> Item { @bodies[i].item }
+pub fn Sketch.items(self) -> List<Item> { @bodies.map(body => body.item) }
+
+// Moves an item, whether or not there's room.
+pub fn Sketch.put(edit self, i: Int, item: Item) {
+  body = Body.of(item)
+  size = @bodies.size
+  for j, other in @bodies {
+    if j == i { continue }
+    overlap = body.overlap(other)
+    @harms[i * size + j] = harm(body, other, overlap, @today)
+    @harms[j * size + i] = harm(other, body, overlap, @today)
+  }
+
+  @bodies[i] = body
+}
+
+fn harm(victim: Body, culprit: Body, overlap: F64, today: Day) -> Harm {
+  if not victim.is_shelved or not culprit.is_shelved { return Harm { overlap } }
+  Harm {
+    screened: culprit.screens(victim),
+    is_in_way: victim.item.is_due(today) and culprit.is_in_way_of(victim),
+    overlap,
+  }
+}
+
+// How one item stands. Apart from `cost`, these tell the search how near it is to doing better.
+pub data Standing { cost: Int, lines_short: Int, in_the_way: Int, overlap: F64 }
+
+pub fn Sketch.standing(self, i: Int) -> Standing {
+  var screened: u8 = 0, in_the_way = 0, overlap = 0.0
+  size = @bodies.size
+  for done in @harms[i * size..(i + 1) * size] {
+    screened |= done.screened
+    in_the_way += Int(done.is_in_way)
+    overlap += done.overlap
+  }
+
+  body = @bodies[i]
+  lines = if body.is_shelved { body.spots.size - screened.count_ones() } else { 0 }
+  lines_short = max(0, sight.lines_needed - lines)
+  if_missed = if body.item.is_due(@today) { score.missed_dinner_cost } else { 0 }
+  cost = if not body.is_shelved {
+    score.loss_cost + if_missed
+  } else if lines_short > 0 {
+    score.fur_cost
+      + if_missed
+      + (if body.item.age + 1 == walking_age { score.loss_cost } else { 0 })
+  } else if in_the_way > 0 {
+    if_missed
+  } else {
+    0
+  }
+
+  Standing { cost, lines_short, in_the_way, overlap }
+}
