@@ -99,3 +99,11 @@ pub fn Fridge.after_putting(self, item: Item) -> Fridge {
   _ = after.put(item)
   after
 }
+
+// Whether the two differ only in where the food stands, and at what angles.
+pub spec fn has_same_food(one: Fridge, other: Fridge) -> Bool {
+  every food: Food {
+    one.items.get(food).map(it => (it.age, it.due))
+      == other.items.get(food).map(it => (it.age, it.due))
+  }
+}

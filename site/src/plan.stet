@@ -1,0 +1,84 @@
+// A better way to pack tonight's shelf. Anything may propose one, and the real rules decide here.
+import ./food { Food }
+import ./fridge { Fridge, has_same_food }
+import ./item { Day, Item }
+import ./score
+
+// It's for the shelf `asked`, and packs the same food as in `packed`.
+pub type Plan {
+  pub readonly asked: Fridge,
+  pub readonly today: Day,
+  pub readonly packed: Fridge,
+  pub readonly cost: Int,
+}
+  claim has_same_food(@asked, @packed)
+  claim @cost == score.at_stake(@packed, @today) and @cost < score.at_stake(@asked, @today)
+  claim every _, item in @asked.items { not is_moved_in_vain(item, @packed, @today) }
+
+// Whether the item could have stayed as it was, with the rest unchanged, at no extra cost.
+spec fn is_moved_in_vain(item: Item, packed: Fridge, today: Day) -> Bool {
+  packed.items.get(item.food) != item
+    and packed.has_room_for(item)
+    and score.at_stake(packed.after_putting(item), today) <= score.at_stake(packed, today)
+}
+
+// Puts the food at the proposed places and angles, apart from what needn't move. It's none if some
+// food has no place or no room, or if the night would cost no less.
+pub fn Plan.of(asked: Fridge, today: Day, proposed: [Item]) -> Plan? {
+  claim if result is some(plan) { plan.asked == asked and plan.today == today }
+
+  packed = with_least_moved(asked, try repacked(asked, proposed), today)
+  cost = score.at_stake(packed, today)
+  if cost >= score.at_stake(asked, today) { return none }
+  Plan { asked, today, packed, cost }
+}
+
+fn repacked(asked: Fridge, proposed: [Item]) -> Fridge? {
+  claim if result is some(packed) { has_same_food(asked, packed) }
+
+  var packed = Fridge()
+  for food, item in asked.items {
+    place = try proposed.first_where(it => it.food == food)
+    if not packed.put(Item { ..item, center: place.center, heading: place.heading }) { return none }
+  }
+
+  packed
+}
+
+// Putting one item back can let another go back too, so this goes round until none can. It takes
+// them in the shop's order, so that it doesn't matter which came home first.
+fn with_least_moved(asked: Fridge, take packed: Fridge, today: Day) -> Fridge {
+  proved require has_same_food(asked, packed)
+
+  claim has_same_food(asked, result)
+  claim score.at_stake(result, today) <= score.at_stake(old packed, today)
+  claim every _, item in asked.items { not is_moved_in_vain(item, result, today) }
+
+  var cost = score.at_stake(packed, today)
+  loop {
+    var is_settled = true
+    for food in Food.all {
+      item = asked.items.get(food) else continue
+      if packed.items.get(food) == item or not packed.has_room_for(item) { continue }
+      calmer = packed.after_putting(item)
+      calmer_cost = score.at_stake(calmer, today)
+      if calmer_cost > cost { continue }
+      packed = calmer
+      cost = calmer_cost
+      is_settled = false
+    }
+
+    if is_settled { return packed }
+  }
+}
+
+// The planned places of the food that isn't at its place and angle yet.
+pub fn Plan.left_to_move(self, fridge: Fridge) -> List<Item> {
+  claim every food, place in @packed.items {
+    result.has(place) == (fridge.items.get(food) != place)
+  }
+
+  claim result.size == @packed.items.values().count(it => fridge.items.get(it.food) != it)
+
+  @packed.items.values().filter(place => fridge.items.get(place.food) != place)
+}

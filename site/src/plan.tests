@@ -1,0 +1,36 @@
+import ./samples { at, fridge_of }
+
+const backward_milk = at(:milk, 300, 100, heading: 12)
+const soup = at(:soup, 100, 270, due: 0)
+
+test "a plan keeps the moves that help, and drops the rest" {
+  asked = fridge_of([backward_milk, soup])
+  plan = Plan.of(asked, 0, [at(:soup, 500, 270), at(:milk, 300, 120)]) else panic("it's free")
+  expect plan.cost == 0 and plan.packed.items.values() == [at(:milk, 300, 120), soup]
+  expect plan.left_to_move(asked) == [at(:milk, 300, 120)]
+  expect plan.left_to_move(plan.packed).is_empty()
+  expect plan.left_to_move(fridge_of([at(:milk, 300, 120, heading: 1), soup])).size == 1
+}
+
+// The soup is tried first, while the juice is still on its place.
+test "an item stays put if another's staying put makes room for it" {
+  asked = fridge_of([backward_milk, soup, at(:juice, 500, 100)])
+  proposed = [at(:milk, 300, 100), at(:soup, 500, 270), at(:juice, 100, 270)]
+  expect Plan.of(asked, 0, proposed)?.left_to_move(asked) == [at(:milk, 300, 100)]
+}
+
+test "a proposal can't shave food, change its night or add more" {
+  asked = fridge_of([at(:milk, 300, 100, heading: 12, due: 3, age: 2)])
+  plan = Plan.of(asked, 0, [at(:milk, 300, 100, due: 0), at(:jam, 50, 50)]) else panic("it's free")
+  expect plan.packed.items.values() == [at(:milk, 300, 100, due: 3, age: 2)]
+}
+
+test "there's no plan that overlaps, overhangs, leaves food out or saves nothing" {
+  proposed: List<Item> = each(
+    [at(:milk, 150, 270), soup],
+    [at(:milk, 300, 33), soup],
+    [at(:milk, 300, 100)],
+    [at(:milk, 400, 100, heading: 12), soup],
+  )
+  expect Plan.of(fridge_of([backward_milk, soup]), 0, proposed) is none
+}
