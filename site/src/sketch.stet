@@ -20,40 +20,56 @@ const directions = List.filled_by(axes, axis => {
 
 const eye = Pair { x: F64(sight.eye.x), y: F64(sight.eye.y) }
 
+fn Pair.dot(self, other: Pair) -> F64 { @x * other.x + @y * other.y }
+fn Pair.seen_from_eye(self) -> Pair { Pair { x: @x - eye.x, y: @y - eye.y } }
+
 // An item, with what the rules ask about it worked out once.
 data Body {
   item: Item,
   is_shelved: Bool,
+  is_due: Bool,
   center: Pair,
   // In thousandths of a millimeter, along each axis.
-  reaches: List<F64>,
-  // No corner is further than this from the center, in millimeters.
+  reaches: [F64; axes],
+  // The whole rim lies between these two distances from the center, in millimeters.
+  core: F64,
   radius: F64,
   height: F64,
-  // Just those that face the eye.
-  spots: List<Pair>,
+  // The first `spot_count` are those that face the eye. A list here would be allocated at each
+  // move.
+  spots: [Pair; 5],
+  spot_count: Int,
 }
 
-fn Body.of(item: Item) -> Body {
+fn Body.of(item: Item, today: Day) -> Body {
   patch = item.footprint()
-  reaches = List.filled_by(axes, axis => F64(patch.reach(axis)))
-  var furthest = 0.0, spots = List<Pair>()
-  for reach in reaches { furthest = max(furthest, reach) }
+  var reaches = [0.0; axes], nearest = patch.reach(0), furthest = 0
+  for axis in 0..axes {
+    reach = patch.reach(axis)
+    reaches[axis] = F64(reach)
+    nearest = min(nearest, reach)
+    furthest = max(furthest, reach)
+  }
+
+  var spots = [eye; 5], spot_count = 0
   for spot in label.spots(item) {
-    if sight.faces_eye(spot) {
-      spots.push(Pair { x: F64(spot.point.x), y: F64(spot.point.y) })
-    }
+    if not sight.faces_eye(spot) { continue }
+    spots[spot_count] = Pair { x: F64(spot.point.x), y: F64(spot.point.y) }
+    spot_count += 1
   }
 
   Body {
     item,
     is_shelved: item.is_shelved(),
+    is_due: item.is_due(today),
     center: Pair { x: F64(item.center.x), y: F64(item.center.y) },
     reaches,
-    // A corner between two axes sticks out by under 1%.
-    radius: 1.02 * furthest / F64(unit),
+    // The directions are rounded, and a corner between two of them sticks out by under 1%.
+    core: 0.99 * F64(nearest) / F64(unit),
+    radius: 1.02 * F64(furthest) / F64(unit),
     height: F64(item.food.pack.height),
     spots,
+    spot_count,
   }
 }
 
@@ -101,16 +117,20 @@ fn Body.screens(self, other: Body) -> u8 {
   label_height = other.height / 2.0
   if @height < label_height or @center.y + @radius < other.center.y - other.radius { return 0 }
 
+  // Most pairs lie in quite different directions from the eye.
+  (here, there) = (@center.seen_from_eye(), other.center.seen_from_eye())
+  (aside, around) = (here.x * there.y - here.y * there.x, @radius + other.radius + 1.0)
+  if aside * aside > around * around * there.dot(there) { return 0 }
+
   // Every line runs downhill, so it passes over this body for the first part of its way.
   after = max(0.0, (F64(sight.eye_height) - @height) / (F64(sight.eye_height) - label_height))
   var blocked: u8 = 0
-  for i, spot in other.spots {
-    (x, y) = (spot.x - eye.x, spot.y - eye.y)
-    aside = (@center.x - eye.x) * y - (@center.y - eye.y) * x
-    if aside * aside <= @radius * @radius * (x * x + y * y)
-        and @is_met(eye, spot, after, no_reach) {
-      blocked |= 1 << i
-    }
+  for i, spot in other.spots[..other.spot_count] {
+    line = spot.seen_from_eye()
+    closest = min(1.0, max(after, here.dot(line) / line.dot(line)))
+    miss = Pair { x: here.x - closest * line.x, y: here.y - closest * line.y }
+    if miss.dot(miss) > @radius * @radius { continue }
+    if miss.dot(miss) < @core * @core or @is_met(eye, spot, after, no_reach) { blocked |= 1 << i }
   }
 
   blocked
@@ -134,7 +154,7 @@ pub type Sketch {
 
 pub fn Sketch.new(items: [Item], today: Day) -> Sketch {
   harms = List.filled(items.size * items.size, Harm {})
-  var sketch = Sketch { today, bodies: items.map(Body.of), harms }
+  var sketch = Sketch { today, bodies: items.map(it => Body.of(it, today)), harms }
   for i, item in items { sketch.put(i, item) }
   sketch
 }
@@ -144,23 +164,35 @@ pub fn Sketch.items(self) -> List<Item> { @bodies.map(body => body.item) }
 
 // Moves an item, whether or not there's room.
 pub fn Sketch.put(edit self, i: Int, item: Item) {
-  body = Body.of(item)
+  body = Body.of(item, @today)
   size = @bodies.size
   for j, other in @bodies {
     if j == i { continue }
     overlap = body.overlap(other)
-    @harms[i * size + j] = harm(body, other, overlap, @today)
-    @harms[j * size + i] = harm(other, body, overlap, @today)
+    @harms[i * size + j] = harm(body, other, overlap)
+    @harms[j * size + i] = harm(other, body, overlap)
   }
 
   @bodies[i] = body
 }
 
-fn harm(victim: Body, culprit: Body, overlap: F64, today: Day) -> Harm {
+// Makes one item as it is in a twin of this sketch, which is much quicker than putting it there.
+// Call it for each item in which the two differ.
+pub fn Sketch.copy_item(edit self, i: Int, twin: Sketch) {
+  size = @bodies.size
+  for j in 0..size {
+    @harms[i * size + j] = twin.harms[i * size + j]
+    @harms[j * size + i] = twin.harms[j * size + i]
+  }
+
+  @bodies[i] = twin.bodies[i]
+}
+
+fn harm(victim: Body, culprit: Body, overlap: F64) -> Harm {
   if not victim.is_shelved or not culprit.is_shelved { return Harm { overlap } }
   Harm {
     screened: culprit.screens(victim),
-    is_in_way: victim.item.is_due(today) and culprit.is_in_way_of(victim),
+    is_in_way: victim.is_due and culprit.is_in_way_of(victim),
     overlap,
   }
 }
@@ -178,9 +210,9 @@ pub fn Sketch.standing(self, i: Int) -> Standing {
   }
 
   body = @bodies[i]
-  lines = if body.is_shelved { body.spots.size - screened.count_ones() } else { 0 }
+  lines = if body.is_shelved { body.spot_count - screened.count_ones() } else { 0 }
   lines_short = max(0, sight.lines_needed - lines)
-  if_missed = if body.item.is_due(@today) { score.missed_dinner_cost } else { 0 }
+  if_missed = if body.is_due { score.missed_dinner_cost } else { 0 }
   cost = if not body.is_shelved {
     score.loss_cost + if_missed
   } else if lines_short > 0 {

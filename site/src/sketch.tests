@@ -13,9 +13,10 @@ test "a sketch charges each item what the night does, through any moves" (seed: 
     center = before.center.moved(rng.between(-40, 40), rng.between(-40, 40))
     moved = Item { ..before, center, heading: rng.below(notches) }
     if not moved.is_supported() { continue }
+    twin = copy sketch
     sketch.put(i, moved)
     expect (sketch.standing(i).overlap == 0.0) == fridge.has_room_for(moved)
-    if not fridge.put(moved) { sketch.put(i, before) }
+    if not fridge.put(moved) { sketch.copy_item(i, twin) }
   }
 
   expect sketch.items() == fridge.items.values()
