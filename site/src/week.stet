@@ -2,7 +2,7 @@
 import json { Json }
 import ./compass { Heading, Point }
 import ./food { Food }
-import ./fridge { Fridge }
+import ./fridge { Fridge, has_same_food }
 import ./item { Day, Item, days_in_week }
 import ./night { Outcome }
 import ./shopping { Household, Purchase }
@@ -111,6 +111,23 @@ pub fn Week.move(edit self, food: Food, center: Point, heading: Heading) {
   if @is_over() { return }
   moved = Item { ..(@fridge.items.get(food) else return), center, heading }
   _ = @fridge.put(moved)
+}
+
+// Moves any number of items at once, so they can swap places. Does nothing if `packed` has other
+// food, fur or due days, or the week is over.
+pub fn Week.repack(edit self, packed: Fridge) {
+  claim if not @is_over() and has_same_food(old @fridge, packed) {
+    identical(self, Week { ..old self, fridge: packed })
+  } else {
+    identical(self, old self)
+  }
+
+  is_same_food = Food.all.all(food => {
+    @fridge.items.get(food).map(it => (it.age, it.due))
+      == packed.items.get(food).map(it => (it.age, it.due))
+  })
+
+  if is_same_food and not @is_over() { @fridge = packed }
 }
 
 pub fn Week.close_door(edit self) {

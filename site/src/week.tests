@@ -89,6 +89,7 @@ test "nothing moves or ages once the week is over" {
   over = week_with([at(:milk, 100, 100, heading: 12)], day: 7)
   var week = copy over
   week.move(:milk, Point { x: 300, y: 100 }, 0)
+  week.repack(fridge_of([at(:milk, 300, 100)]))
   week.close_door()
   expect week == over
 }
@@ -100,4 +101,17 @@ test "a save that already has some of tomorrow's shopping keeps it, and gets the
   week.close_door()
   expect week.fridge.shelved() == [at(early, 300, 200, age: 2)]
   expect week.fridge.bagged().map(item => item.food) == [other]
+}
+
+test "repacking can swap two items, but can't change what food there is" {
+  (milk, jam) = (at(:milk, 300, 100), at(:jam, 100, 100, due: 3, age: 1))
+  start = week_with([at(:milk, 100, 100), at(:jam, 300, 100, due: 3, age: 1)])
+  var week = copy start
+  week.repack(fridge_of([milk]))
+  week.repack(fridge_of([milk, jam, at(:pie, 500, 100)]))
+  week.repack(fridge_of([milk, Item { ..jam, age: 0 }]))
+  week.repack(fridge_of([milk, Item { ..jam, due: 4 }]))
+  expect week == start
+  week.repack(fridge_of([milk, jam]))
+  expect week == week_with([milk, jam])
 }
