@@ -45,3 +45,13 @@ pub fn jumble(seed: u32, tries: Int) -> Fridge {
 
   fridge
 }
+
+// Their lanes need over 690 mm of the shelf's 600. As they stand, they cost 14.
+pub const six_dinners = [
+  at(:soup, 65, 270, due: 0),
+  at(:noodles, 190, 270, due: 0),
+  at(:rice, 315, 270, due: 0),
+  at(:paella, 440, 270, due: 0),
+  at(:cake, 100, 60, heading: 12, due: 0),
+  at(:pie, 400, 60, heading: 12, due: 0),
+]

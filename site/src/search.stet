@@ -1,0 +1,58 @@
+// Looks for tonight's plan, in rounds of a fixed amount of work. So what it finds depends only on
+// the shelf and the day, and the page can stop it at any time and have the best so far.
+import ./annealing { Manner, Try }
+import ./fridge { Fridge }
+import ./item { Day, Item }
+import ./plan { Plan }
+import ./score
+
+const rounds = 20
+
+pub type Search { asked: Fridge, today: Day, round: u16 = 0, pub readonly best: Plan? = none }
+  claim if @best is some(plan) { plan.asked == @asked and plan.today == @today }
+
+pub fn Search.new(asked: Fridge, today: Day) -> Search { Search { asked, today } }
+
+pub fn Search.is_done(self) -> Bool {
+  @round == rounds or @best?.cost == 0 or @asked.items.size == 0
+}
+
+pub fn Search.after_round(take self) -> Search {
+  manner = manner_of(@round)
+  homes = in_shop_order(@asked)
+  start = if manner == :careful and @best is some(plan) {
+    in_shop_order(plan.packed)
+  } else {
+    copy homes
+  }
+
+  found = annealing.anneal(homes, start, @today, Try {
+    manner,
+    moves: moves_for(homes.size),
+    seed: @round,
+  })
+
+  to_beat = @best?.cost else score.at_stake(@asked, @today)
+  if found.cost < to_beat
+      and Plan.of(@asked, @today, found.items) is some(better)
+      and better.cost < to_beat {
+    @best = better
+  }
+
+  @round += 1
+  self
+}
+
+// It first tries to leave most things alone. A careful round polishes the best plan so far.
+table manner_of(round: u16) -> Manner {
+  0 or 1        => :gentle
+  3 or 10 or 19 => :careful
+  else          => :bold
+}
+
+// More food needs more moves. But each takes longer, so a round is cut short on a crammed shelf.
+fn moves_for(items: Int) -> Int { min(100 * items * items, 4_000_000 / (items * items)) }
+
+fn in_shop_order(fridge: Fridge) -> List<Item> {
+  fridge.items.values().sorted_by(it => Int(it.food))
+}

@@ -1,0 +1,76 @@
+import ./samples { at, fridge_of, jumble, six_dinners }
+import ./shopping { Household }
+import ./week { Week }
+import ./food { Food }
+
+fn plan_for(fridge: Fridge, today: Day) -> Plan? {
+  var search = Search(fridge, today)
+  while not search.is_done() { search = search.after_round() }
+  search.best
+}
+
+// How many nights cost nothing, in a week that's played by plans alone.
+fn free_nights(household: Household, seed: u32) -> Int {
+  var week = Week(household, seed)
+  while not week.is_over() {
+    if plan_for(week.fridge, week.today()) is some(plan) { week.repack(plan.packed) }
+    week.close_door()
+  }
+
+  week.nights.count(report => report.sum(score.cost) == 0)
+}
+
+test "every night of the first week has a free plan" {
+  set_time_limit(120s)
+  expect free_nights(:roommates, 278) == 7
+}
+
+test "at least 95 nights in 100 have a free plan, for each household" {
+  set_time_limit(10m)
+  household = Household.all[each(0..3)]
+  expect 100 * List.filled_by(6, seed => free_nights(household, u32(seed))).sum() >= 95 * 6 * 7
+}
+
+test "six dinners that can't all slide out get a plan that misses one or two" {
+  set_time_limit(120s)
+  plan = plan_for(fridge_of(six_dinners), 0) else panic("two dinners can be turned round")
+  expect 5 <= plan.cost <= 10
+}
+
+test "a shelf that costs nothing, or can't cost less, gets no plan" {
+  set_time_limit(120s)
+  items: List<Item> = each(
+    [],
+    [at(:milk, 300, 100)],
+    [
+      at(:lasagna, 74, 290, due: 0),
+      at(:curry, 224, 290, due: 0),
+      at(:tacos, 374, 290, due: 0),
+      at(:chicken, 524, 290, due: 0),
+      at(:cake, 300, 60, due: 0),
+    ],
+  )
+  expect plan_for(fridge_of(items), 0) is none
+}
+
+test "the same shelf gets the same plan, whichever food came home first" {
+  set_time_limit(120s)
+  fridge = copy Week(:family, each(1, 2)).fridge
+  plan = plan_for(fridge, 0) else panic("there's shopping to shelve")
+  expect plan_for(fridge_of(fridge.items.values().reversed()), 0)?.packed == plan.packed
+}
+
+test "a shelf with no room for the shopping still gets a cheaper plan, with no move in vain" {
+  set_time_limit(5m)
+  var fridge = jumble(each(1, 2), 400)
+  for slot, food in Food.all.filter(it => not fridge.items.has(it))[..4] {
+    expect fridge.put(at(food, [63, 187, 413, 537][slot], 633, heading: 6))
+  }
+
+  plan = plan_for(fridge, 6) else panic("a jumble can be bettered")
+  expect plan.cost == score.at_stake(plan.packed, 6) and 2 * plan.cost < score.at_stake(fridge, 6)
+  for place in plan.left_to_move(fridge) {
+    var calmer = copy plan.packed
+    expect not calmer.put(fridge.items[place.food]) or score.at_stake(calmer, 6) > plan.cost
+  }
+}
