@@ -14,6 +14,7 @@
   --ink: #1d2b36;
   --good: #12965e;
   --bad: #d92f3f;
+  --plan: #5b2bd0;
   --radius: 12px;
   --font-sans: ui-rounded, "Nunito", "Segoe UI", "Helvetica Neue", Arial, sans-serif;
   --font-heading: Georgia, "Times New Roman", serif;

@@ -20,6 +20,9 @@ claim before game.pass_night(closing) {
 
 claim never uses Week.close_door except [game.pass_night]
 
+// No handler takes a best score from a week that was helped.
+claim before game.record(finished) { finished.is_over() and finished.helped.is_empty() }
+
 view Page() {
   var is_starting_over = false
   var shows_help = false

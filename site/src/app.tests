@@ -75,6 +75,29 @@ test "the best score is kept, whether this week beats it or not" {
   expect tab.texts(css(".best")) == ["Best: {after}"] and tab.count(css("#solo .best")) == 1
 }
 
+test "helped days are marked and counted, and cost the best score but no points" {
+  tab = open_with([at(:milk, 300, 100)], day: 6, helped: [1, 4])
+  tab.press_in(piece(:milk), "e")
+  tab.click("Undo")
+  sleep_on_it(tab)
+  tab.click("See how the week went")
+  expect tab.count(css(".helped")) == 2
+  expect tab.name_of(css("li:nth-child(2) .helped")) == "Helped on Tuesday"
+  expect tab.name_of(css("li:nth-child(5) .helped")) == "Helped on Friday"
+  expect tab.texts(css("#helped")) == ["2 days were helped by a plan, so no best score was kept."]
+  expect tab.texts(css("#score")) == ["Score 100"] and tab.name_of(css(".stars")) == "3 of 3 stars"
+  expect tab.stored(:local, "best") is none
+  tab.click("Replay this week")
+  expect tab.count(css(".helped")) == 0
+}
+
+test "a game that was saved before there were plans is unhelped" {
+  tab = open_with([at(:milk, 300, 100)], day: 6)
+  sleep_on_it(tab)
+  expect tab.count(css(".helped, #helped")) == 0
+    and tab.stored(:local, "best") == "[[\"solo\",100]]"
+}
+
 test "a week that's given up sets no best score" {
   tab = open_with([at(:milk, 300, 200)], day: 5)
   sleep_on_it(tab)

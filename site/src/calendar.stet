@@ -1,4 +1,5 @@
 // The week's dinners, with a mark for each night that has passed.
+import icons { Icon }
 import ./game
 import ./score
 import ./week { day_names }
@@ -15,6 +16,11 @@ pub view Calendar() {
             <Mark cost={outcomes.sum(score.cost)}/>
           }
         </span>
+        if game.week.helped.has(day) {
+          <span class="helped" role="img" aria-label="Helped on {name}" title="A plan was shown">
+            <Icon name={icons.wand_sparkles}/>
+          </span>
+        }
         <span
           class="dinner"
           class.crowded={dinner.size > 3}

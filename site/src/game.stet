@@ -2,6 +2,7 @@
 import storage
 import extra/undo
 import widgets/toasts
+import ./fridge { Fridge }
 import ./item { Item }
 import ./score
 import ./shopping { Household }
@@ -13,7 +14,8 @@ const first_seed = 278
 // Nothing can be moved while the door is swinging shut.
 pub var is_closing = false
 
-var history = undo.History<Week>.new()
+// Only the shelf goes back, so Undo can't take back that a day was helped.
+var history = undo.History<Fridge>.new()
 
 live saved = storage.slot("week", Week(:roommates, first_seed), on.outside_change: @history.clear())
 live saved_scores = storage.slot("best", Map<Household, Int>())
@@ -48,13 +50,20 @@ pub fn start(household: Household, seed: u32) {
 pub fn place(item: Item) {
   if @is_closing { return }
   var next = copy @week
-  @history.change(edit next, it => it.move(item.food, item.center, item.heading))
+  next.move(item.food, item.center, item.heading)
+  save_step(next)
+}
+
+fn save_step(take next: Week) {
+  if next != @week { @history.record(@week.fridge) }
   _ = save(@week, next)
 }
 
 pub fn undo_move() {
-  var next = copy @week
-  if @can_undo and @history.undo(edit next) { _ = save(@week, next) }
+  var next = copy @week, earlier = copy @week.fridge
+  if not @can_undo or not @history.undo(edit earlier) { return }
+  next.repack(earlier)
+  _ = save(@week, next)
 }
 
 // Returns false if the game is no longer the one that the player closed the door on.
@@ -67,10 +76,11 @@ pub fn pass_night(take evening: Week) -> Bool {
   morning.close_door()
   if not save(evening, morning) { return false }
   @history.clear()
-  if morning.is_over() { record(morning.household, score.after(morning.nights)) }
+  if morning.is_over() and not morning.is_helped() { record(morning) }
   true
 }
 
-fn record(household: Household, earned: Int) {
+pub fn record(finished: Week) {
+  (household, earned) = (finished.household, score.after(finished.nights))
   @saved_scores.change(best => best[household] = max(earned, best.get(household) else earned))
 }

@@ -5,15 +5,17 @@ import ./food { Food }
 import ./item { Item }
 import ./samples { fridge_of }
 
-// Opens a saved game that has just these items.
-pub fn open_with(items: [Item], day: Int = 0) -> BrowserTab {
+// Opens a saved game that has just these items. With no helped days, it's a save from before there
+// were plans.
+pub fn open_with(items: [Item], day: Int = 0, helped: [Int] = []) -> BrowserTab {
+  marks = if helped.is_empty() { "" } else { ",\"helped\":{json.encode(helped.list())}" }
   fridge = json.encode(fridge_of(items))
   nights = List.filled(day, "[]").join(",")
   tab = open_blank_tab()
   tab.store(
     :local,
     "week",
-    "\{\"household\":\"solo\",\"seed\":1,\"fridge\":{fridge},\"nights\":[{nights}]}",
+    "\{\"household\":\"solo\",\"seed\":1,\"fridge\":{fridge},\"nights\":[{nights}]{marks}}",
   )
   tab.visit("/")
   tab

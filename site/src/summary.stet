@@ -25,6 +25,12 @@ pub view Summary(on.new_week) {
       <div><dt>"Coats of fur"</dt><dd>{@outcomes.count(it => it.grew_fur())}</dd></div>
       <div><dt>"Lost"</dt><dd>{@outcomes.count(it => it.is_lost())}</dd></div>
     </dl>
+    if game.week.is_helped() {
+      <p id="helped">
+        "{game.week.helped.size.with_noun("day was", "days were")} helped by a plan, "
+        "so no best score was kept."
+      </p>
+    }
     <div class="row">
       <button on.click={game.start(game.week.household, game.week.seed)}>"Replay this week"</button>
       <button class="primary" on.click={on.new_week()}>"Play another week"</button>

@@ -15,12 +15,15 @@ pub type Week {
   pub readonly seed: u32,
   pub readonly fridge: Fridge,
   pub readonly nights: List<List<Outcome>>,
+  // The days on which a plan was shown.
+  pub readonly helped: List<Day> = [],
 }
   claim @nights.size <= days_in_week
   claim every method except [close_door] { is_only_rearranged(old self, self) }
   claim every method {
     if (old self).is_as_planned() { @is_as_planned() }
   }
+  claim every method except [mark_helped] { @helped == (old self).helped }
 
 pub Week is Json
 
@@ -51,6 +54,7 @@ spec fn Week.has_todays_shopping(self) -> Bool {
 
 pub fn Week.new(household: Household, seed: u32) -> Week {
   claim result.household == household and result.seed == seed and result.nights.is_empty()
+  claim result.helped.is_empty()
   claim result.is_as_planned() and result.has_todays_shopping()
   claim every _, item in result.fridge.items { item.age == 0 }
 
@@ -129,6 +133,15 @@ pub fn Week.repack(edit self, packed: Fridge) {
 
   if is_same_food and not @is_over() { @fridge = packed }
 }
+
+pub fn Week.mark_helped(edit self) {
+  claim identical(self, Week { ..old self, helped: @helped })
+  claim @helped == if (old @helped).has(@today()) { old @helped } else { old @helped + [@today()] }
+
+  if not @helped.has(@today()) { @helped.push(@today()) }
+}
+
+pub fn Week.is_helped(self) -> Bool { not @helped.is_empty() }
 
 pub fn Week.close_door(edit self) {
   spec evening = old self

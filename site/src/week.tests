@@ -115,3 +115,15 @@ test "repacking can swap two items, but can't change what food there is" {
   week.repack(fridge_of([milk, jam]))
   expect week == week_with([milk, jam])
 }
+
+test "a day is helped once, and stays so through moves and nights" {
+  var week = week_with([at(:milk, 100, 100)], day: 2)
+  expect not week.is_helped()
+  week.mark_helped()
+  week.mark_helped()
+  week.repack(fridge_of([at(:milk, 300, 100)]))
+  week.close_door()
+  week.close_door()
+  week.mark_helped()
+  expect week.is_helped() and week.helped == [2, 4]
+}
