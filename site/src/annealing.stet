@@ -6,17 +6,15 @@ import ./placing
 import ./sight
 import ./sketch { Sketch }
 
-// What counts against a packing, where a line that a label lacks counts as 1: each point that the
-// night would cost, each item that has moved, and each millimeter of overlap by the end of the try.
-// A bold try squeezes food past other food. A careful one never does, so it gets somewhere even if
-// there isn't room for everything.
-pub table Manner | per_point: F64 | per_move: F64 | per_overlap: F64 {
-  gentle | 1.0 | 1.5 | 0.3
-  bold           | 0.5            | 0.0           | 0.1
-  careful        | 2.0            | 0.1           | 1000.0
+// What counts against a packing: each point that the night would cost, each line that a label lacks,
+// each thing in a dinner's way, each item that has moved, and each millimeter of overlap by the end
+// of the try. A bold try squeezes food past other food. A careful one never does, and goes mostly by
+// points, so it gets somewhere even if there isn't room for everything.
+pub table Manner | per_point: F64 | per_line: F64 | per_blocker: F64 | per_move: F64 | per_overlap: F64 {
+  gentle | 1.0 | 1.0 | 4.0 | 1.5 | 0.3
+  bold | 0.4 | 1.0 | 4.0 | 0.0 | 0.06
+  careful | 0.5 | 0.2 | 0.2 | 0.0 | 1000.0
 }
-
-const per_lane_blocker = 4.0
 
 // How much worse a move that's kept may typically be, at the start of a try and at its end.
 const first_heat = 0.35
@@ -35,7 +33,7 @@ fn Dice.around(edit self, spread: Int) -> Int { @below(2 * spread + 1) - spread 
 // It's 1 on average, and now and then much more.
 fn Dice.luck(edit self) -> F64 { -(F64(1 + @below(10_000)) / 10_000.0).ln() }
 
-data Tally { cost: Int = 0, moved: Int = 0, trouble: F64 = 0.0, overlap: F64 = 0.0 }
+data Tally { cost: Int = 0, lines_short: Int = 0, in_the_way: Int = 0, moved: Int = 0, overlap: F64 = 0.0 }
 
 fn Tally.of(sketch: Sketch, homes: [Item]) -> Tally {
   var tally = Tally {}
@@ -43,7 +41,8 @@ fn Tally.of(sketch: Sketch, homes: [Item]) -> Tally {
     standing = sketch.standing(i)
     tally.cost += standing.cost
     tally.moved += Int(sketch.item(i) != home)
-    tally.trouble += F64(standing.lines_short) + per_lane_blocker * F64(standing.in_the_way)
+    tally.lines_short += standing.lines_short
+    tally.in_the_way += standing.in_the_way
     tally.overlap += standing.overlap
   }
 
@@ -52,8 +51,9 @@ fn Tally.of(sketch: Sketch, homes: [Item]) -> Tally {
 
 // Overlap counts for more and more, so that it's gone by the end.
 fn Tally.badness(self, manner: Manner, progress: F64) -> F64 {
-  @trouble
-    + manner.per_point * F64(@cost)
+  manner.per_point * F64(@cost)
+    + manner.per_line * F64(@lines_short)
+    + manner.per_blocker * F64(@in_the_way)
     + manner.per_move * F64(@moved)
     + manner.per_overlap * @overlap * (0.2 + 0.8 * progress * progress)
 }
@@ -63,7 +63,7 @@ pub data Packing { items: List<Item>, cost: Int }
 
 // The cheapest packing that it meets with no overlap, and of those the one that moves the fewest
 // items from `homes`. It sets out from `start`, which has the same food in the same order.
-export fn anneal(homes: [Item], start: [Item], today: Day, attempt: Try) -> Packing {
+pub fn anneal(homes: [Item], start: [Item], today: Day, attempt: Try) -> Packing {
   manner = attempt.manner
   var dice = Dice { state: 7919 * (Int(attempt.seed) + 1) }
   var kept = Sketch(start, today), trial = copy kept

@@ -6,7 +6,7 @@ import ./item { Day, Item }
 import ./plan { Plan }
 import ./score
 
-const rounds = 20
+const rounds = 12
 
 pub type Search { asked: Fridge, today: Day, round: u16 = 0, pub readonly best: Plan? = none }
   claim if @best is some(plan) { plan.asked == @asked and plan.today == @today }
@@ -18,7 +18,8 @@ pub fn Search.is_done(self) -> Bool {
 }
 
 pub fn Search.after_round(take self) -> Search {
-  manner = manner_of(@round)
+  to_beat = @best?.cost else score.at_stake(@asked, @today)
+  manner = manner_of(@round, to_beat)
   homes = in_shop_order(@asked)
   start = if manner == :careful and @best is some(plan) {
     in_shop_order(plan.packed)
@@ -28,11 +29,10 @@ pub fn Search.after_round(take self) -> Search {
 
   found = annealing.anneal(homes, start, @today, Try {
     manner,
-    moves: moves_for(homes.size),
+    moves: moves_for(manner, homes.size),
     seed: @round,
   })
 
-  to_beat = @best?.cost else score.at_stake(@asked, @today)
   if found.cost < to_beat
       and Plan.of(@asked, @today, found.items) is some(better)
       and better.cost < to_beat {
@@ -43,15 +43,20 @@ pub fn Search.after_round(take self) -> Search {
   self
 }
 
-// It first tries to leave most things alone. A careful round polishes the best plan so far.
-table manner_of(round: u16) -> Manner {
-  0 or 1        => :gentle
-  3 or 10 or 19 => :careful
-  else          => :bold
+// It first tries to leave most things alone. A careful round polishes the best plan so far, and
+// there are more of those if a free one looks out of reach.
+table manner_of(round: u16, cost_so_far: Int) -> Manner {
+  0 or 1            | _    => :gentle
+  3 or 11           | _    => :careful
+  5 or 7 or 8 or 10 | 10.. => :careful
+  _                 | _    => :bold
 }
 
 // More food needs more moves. But each takes longer, so a round is cut short on a crammed shelf.
-fn moves_for(items: Int) -> Int { min(100 * items * items, 4_000_000 / (items * items)) }
+fn moves_for(manner: Manner, items: Int) -> Int {
+  moves = min(50 * items * items, 2_000_000 / (items * items))
+  if manner == :bold { 2 * moves } else { moves }
+}
 
 fn in_shop_order(fridge: Fridge) -> List<Item> {
   fridge.items.values().sorted_by(it => Int(it.food))

@@ -2,6 +2,7 @@
 // works out the rules' geometry in floats, and remembers what each item does to each other one.
 // Nothing is proved of it, so the real rules check whatever is found here.
 import ./compass { notches, unit }
+import ./food { Food }
 import ./item { Day, Item, walking_age }
 import ./label
 import ./lane
@@ -20,8 +21,7 @@ const directions = List.filled_by(axes, axis => {
 
 const eye = Pair { x: F64(sight.eye.x), y: F64(sight.eye.y) }
 
-fn Pair.dot(self, other: Pair) -> F64 { @x * other.x + @y * other.y }
-fn Pair.seen_from_eye(self) -> Pair { Pair { x: @x - eye.x, y: @y - eye.y } }
+fn squared(x: F64, y: F64) -> F64 { x * x + y * y }
 
 // An item, with what the rules ask about it worked out once.
 data Body {
@@ -78,7 +78,7 @@ fn Body.of(item: Item, today: Day) -> Body {
 fn Body.overlap(self, other: Body) -> F64 {
   (x, y) = (@center.x - other.center.x, @center.y - other.center.y)
   around = @radius + other.radius
-  if x * x + y * y > around * around { return 0.0 }
+  if squared(x, y) > around * around { return 0.0 }
   var least = around * F64(unit)
   for axis, toward in directions {
     depth = @reaches[axis] + other.reaches[axis] - (x * toward.x + y * toward.y).abs()
@@ -118,19 +118,21 @@ fn Body.screens(self, other: Body) -> u8 {
   if @height < label_height or @center.y + @radius < other.center.y - other.radius { return 0 }
 
   // Most pairs lie in quite different directions from the eye.
-  (here, there) = (@center.seen_from_eye(), other.center.seen_from_eye())
-  (aside, around) = (here.x * there.y - here.y * there.x, @radius + other.radius + 1.0)
-  if aside * aside > around * around * there.dot(there) { return 0 }
+  (x, y) = (@center.x - eye.x, @center.y - eye.y)
+  (other_x, other_y) = (other.center.x - eye.x, other.center.y - eye.y)
+  (aside, around) = (x * other_y - y * other_x, @radius + other.radius + 1.0)
+  if aside * aside > around * around * squared(other_x, other_y) { return 0 }
 
   // Every line runs downhill, so it passes over this body for the first part of its way.
   after = max(0.0, (F64(sight.eye_height) - @height) / (F64(sight.eye_height) - label_height))
   var blocked: u8 = 0
-  for i, spot in other.spots[..other.spot_count] {
-    line = spot.seen_from_eye()
-    closest = min(1.0, max(after, here.dot(line) / line.dot(line)))
-    miss = Pair { x: here.x - closest * line.x, y: here.y - closest * line.y }
-    if miss.dot(miss) > @radius * @radius { continue }
-    if miss.dot(miss) < @core * @core or @is_met(eye, spot, after, no_reach) { blocked |= 1 << i }
+  for i in 0..other.spot_count {
+    spot = other.spots[i]
+    (line_x, line_y) = (spot.x - eye.x, spot.y - eye.y)
+    closest = min(1.0, max(after, (x * line_x + y * line_y) / squared(line_x, line_y)))
+    miss = squared(x - closest * line_x, y - closest * line_y)
+    if miss > @radius * @radius { continue }
+    if miss < @core * @core or @is_met(eye, spot, after, no_reach) { blocked |= 1 << i }
   }
 
   blocked
@@ -142,73 +144,79 @@ fn Body.is_in_way_of(self, dinner: Body) -> Bool {
   @is_met(dinner.center, exit, 0.0, dinner.reaches)
 }
 
-// What one item does to another.
-data Harm { screened: u8 = 0, is_in_way: Bool = false, overlap: F64 = 0.0 }
+// What one item does to another has a bit for each line that it blocks, and one more for the lane.
+const lane_bit = 5
 
-pub type Sketch {
-  today: Day,
-  bodies: List<Body>,
-  // It has a row for each item that's harmed, and a column for each that does the harm.
-  harms: List<Harm>,
+fn Body.harm_to(self, victim: Body) -> u8 {
+  if not @is_shelved or not victim.is_shelved { return 0 }
+  @screens(victim) | (u8(victim.is_due and @is_in_way_of(victim)) << lane_bit)
 }
 
+// There's at most one of each food. Knowing this limit makes indexes much quicker in a browser.
+const capacity = Food.all.size
+
+pub type Slot = Int where 0 <= it < capacity
+
+fn cell(victim: Slot, culprit: Slot) -> u16 { u16(victim * capacity + culprit) }
+
+pub type Sketch { today: Day, bodies: List<Frozen<Body>>, harms: List<u8>, overlaps: List<F64> }
+
 pub fn Sketch.new(items: [Item], today: Day) -> Sketch {
-  harms = List.filled(items.size * items.size, Harm {})
-  var sketch = Sketch { today, bodies: items.map(it => Body.of(it, today)), harms }
+  var sketch = Sketch {
+    today,
+    bodies: items.map(it => Frozen.of(Body.of(it, today))),
+    harms: List.filled(capacity * capacity, u8(0)),
+    overlaps: List.filled(capacity * capacity, 0.0),
+  }
+
   for i, item in items { sketch.put(i, item) }
   sketch
 }
 
-pub fn Sketch.item(self, i: Int) -> Item { @bodies[i].item }
+pub fn Sketch.item(self, i: Slot) -> Item { @bodies[i].item }
 pub fn Sketch.items(self) -> List<Item> { @bodies.map(body => body.item) }
 
 // Moves an item, whether or not there's room.
-pub fn Sketch.put(edit self, i: Int, item: Item) {
+pub fn Sketch.put(edit self, i: Slot, item: Item) {
   body = Body.of(item, @today)
-  size = @bodies.size
   for j, other in @bodies {
     if j == i { continue }
     overlap = body.overlap(other)
-    @harms[i * size + j] = harm(body, other, overlap)
-    @harms[j * size + i] = harm(other, body, overlap)
+    @overlaps[cell(i, j)] = overlap
+    @overlaps[cell(j, i)] = overlap
+    @harms[cell(i, j)] = other.harm_to(body)
+    @harms[cell(j, i)] = body.harm_to(other)
   }
 
-  @bodies[i] = body
+  @bodies[i] = Frozen.of(body)
 }
 
 // Makes one item as it is in a twin of this sketch, which is much quicker than putting it there.
 // Call it for each item in which the two differ.
-pub fn Sketch.copy_item(edit self, i: Int, twin: Sketch) {
-  size = @bodies.size
-  for j in 0..size {
-    @harms[i * size + j] = twin.harms[i * size + j]
-    @harms[j * size + i] = twin.harms[j * size + i]
+pub fn Sketch.copy_item(edit self, i: Slot, twin: Sketch) {
+  for j in 0..@bodies.size {
+    @overlaps[cell(i, j)] = twin.overlaps[cell(i, j)]
+    @overlaps[cell(j, i)] = twin.overlaps[cell(j, i)]
+    @harms[cell(i, j)] = twin.harms[cell(i, j)]
+    @harms[cell(j, i)] = twin.harms[cell(j, i)]
   }
 
   @bodies[i] = twin.bodies[i]
 }
 
-fn harm(victim: Body, culprit: Body, overlap: F64) -> Harm {
-  if not victim.is_shelved or not culprit.is_shelved { return Harm { overlap } }
-  Harm {
-    screened: culprit.screens(victim),
-    is_in_way: victim.is_due and culprit.is_in_way_of(victim),
-    overlap,
-  }
-}
-
 // How one item stands. Apart from `cost`, these tell the search how near it is to doing better.
 pub data Standing { cost: Int, lines_short: Int, in_the_way: Int, overlap: F64 }
 
-pub fn Sketch.standing(self, i: Int) -> Standing {
-  var screened: u8 = 0, in_the_way = 0, overlap = 0.0
-  size = @bodies.size
-  for done in @harms[i * size..(i + 1) * size] {
-    screened |= done.screened
-    in_the_way += Int(done.is_in_way)
-    overlap += done.overlap
+pub fn Sketch.standing(self, i: Slot) -> Standing {
+  var harmed: u8 = 0, in_the_way: u8 = 0, overlap = 0.0
+  for j in 0..@bodies.size {
+    harm = @harms[cell(i, j)]
+    harmed |= harm
+    in_the_way += harm >> lane_bit
+    overlap += @overlaps[cell(i, j)]
   }
 
+  screened = harmed & ((1 << lane_bit) - 1)
   body = @bodies[i]
   lines = if body.is_shelved { body.spot_count - screened.count_ones() } else { 0 }
   lines_short = max(0, sight.lines_needed - lines)
