@@ -2,6 +2,7 @@ import widgets/dialog
 import widgets/toasts
 import ./calendar { Calendar }
 import ./checklist { Checklist }
+import ./coach { PlanStrip }
 import ./doorway { Doorway }
 import ./evening
 import ./game
@@ -36,7 +37,10 @@ view Page() {
     </header>
     <div class="front"><Doorway/></div>
     <div class="board"><Overhead/></div>
-    if not game.week.is_over() { <Toolbar class="tools"/> }
+    if not game.week.is_over() {
+      <Toolbar class="tools"/>
+      <PlanStrip class="plan"/>
+    }
     <section class="note">
       <Calendar/>
       if game.week.is_over() {

@@ -4,6 +4,7 @@ import extra/undo
 import widgets/toasts
 import ./fridge { Fridge }
 import ./item { Item }
+import ./plan { Plan }
 import ./score
 import ./shopping { Household }
 import ./week { Week }
@@ -17,13 +18,26 @@ pub var is_closing = false
 // Only the shelf goes back, so Undo can't take back that a day was helped.
 var history = undo.History<Fridge>.new()
 
-live saved = storage.slot("week", Week(:roommates, first_seed), on.outside_change: @history.clear())
+// The plan that's showing. It isn't saved.
+pub var plan: Plan? = none
+
+tested claim if @plan is some(shown) {
+  shown.today == @week.today() and @week.helped.has(shown.today)
+}
+
+live saved = storage.slot("week", Week(:roommates, first_seed), on.outside_change: forget_day())
 live saved_scores = storage.slot("best", Map<Household, Int>())
 
 pub live week = @saved.value
 pub live points = score.after(@week.nights)
 pub live best_scores = @saved_scores.value
 pub live can_undo = @history.can_undo() and not @is_closing
+
+// Neither the steps to undo nor the plan fit a game that has moved on.
+fn forget_day() {
+  @history.clear()
+  @plan = none
+}
 
 // Saves `next` in place of the game that the player saw. A tab that slept may have missed newer
 // saves, and then this only catches up with them, and returns false.
@@ -35,7 +49,7 @@ fn save(take seen: Week, take next: Week) -> Bool {
   })
 
   if not is_current {
-    @history.clear()
+    forget_day()
     toasts.show("The game has moved on in another tab, so here it is as it stands.")
   }
 
@@ -43,7 +57,7 @@ fn save(take seen: Week, take next: Week) -> Bool {
 }
 
 pub fn start(household: Household, seed: u32) {
-  @history.clear()
+  forget_day()
   _ = save(@week, Week(household, seed))
 }
 
@@ -66,9 +80,35 @@ pub fn undo_move() {
   _ = save(@week, next)
 }
 
+// Marks the day as helped, and then shows a plan that was found for the game `asked`.
+pub fn show_plan(asked: Week, found: Plan) {
+  if @week != asked or @is_closing { return }
+  var next = copy asked
+  next.mark_helped()
+  if not save(asked, next) { return }
+
+  // A reload would lose a first mark that isn't in storage, and the week could set a best score.
+  if @saved.has_failed and not asked.is_helped() {
+    @saved.set(asked)
+    toasts.show("A plan can't be shown until the game can be saved.")
+    return
+  }
+
+  @plan = found
+}
+
+pub fn hide_plan() { @plan = none }
+
+pub fn follow_plan() {
+  var next = copy @week
+  next.repack(@plan?.packed else return)
+  save_step(next)
+}
+
 // Returns false if the game is no longer the one that the player closed the door on.
 pub fn pass_night(take evening: Week) -> Bool {
   @is_closing = true
+  hide_plan()
   await sleep(1500ms)
   @is_closing = false
   if @week != evening { return false }

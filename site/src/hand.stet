@@ -40,6 +40,9 @@ pub live statuses = if @preview.is_over() {
 pub live chosen_status =
   @statuses.first_where(status => status.item.food == @chosen and not @preview.is_over())
 
+// The planned places of the food that isn't shown there.
+pub live left_to_move = game.plan?.left_to_move(@preview.fridge) else []
+
 pub live is_carrying = @hold is some(hold) and hold.drag is none
 
 fn previewed(take week: Week, held: Hold?) -> Week {
@@ -47,9 +50,10 @@ fn previewed(take week: Week, held: Hold?) -> Week {
   week
 }
 
-// Undo, or another tab, can change the game under the player's hand.
+// Undo, or another tab, can change the game under the player's hand. A plan that arrives only marks
+// the day, and doesn't disturb it.
 task drop_stale_hold {
-  restart on game.week
+  restart on game.week.fridge, game.week.nights
 
   @hold = none
 }

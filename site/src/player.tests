@@ -47,3 +47,10 @@ pub fn sleep_on_it(tab: BrowserTab) {
   if tab.is_visible("Close it anyway") { tab.click("Close it anyway") }
   wait(2s)
 }
+
+// Asks for a plan, says yes if there's a question, and waits for the answer.
+pub fn ask_for_plan(tab: BrowserTab) {
+  tab.click("Show me how")
+  if tab.is_visible("Show me a plan") { tab.click("Show me a plan") }
+  wait(1s)
+}

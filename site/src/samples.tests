@@ -55,3 +55,6 @@ pub const six_dinners = [
   at(:cake, 100, 60, heading: 12, due: 0),
   at(:pie, 400, 60, heading: 12, due: 0),
 ]
+
+// It costs 2, since the milk faces the back wall.
+pub const backward_milk = [at(:milk, 300, 100, heading: 12), at(:soup, 100, 270, due: 0)]

@@ -13,7 +13,12 @@ p { flex: 1 1 7rem; display: grid; align-content: center; min-height: 3.5rem; ma
 strong { color: var(--paper); }
 small { color: var(--moonlight); }
 
+/* Hint and "Show me how" share the second row. */
+.buttons { display: grid; grid-template-columns: auto auto 1fr; gap: 0.3rem; }
+.buttons .icon { width: auto; }
+.buttons :nth-child(4) { grid-column: span 2; }
+
 @media (max-width: 34rem) {
   p { flex-basis: 100%; }
-  button { flex: 1; }
+  .buttons { flex: 1; }
 }

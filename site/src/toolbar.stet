@@ -1,5 +1,6 @@
 // Says how the chosen item stands, beside the buttons that act on it.
 import icons { Icon }
+import ./coach
 import ./game
 import ./hand
 import ./item { Day, Item }
@@ -16,28 +17,33 @@ pub view Toolbar(...div) {
         <small>"Whatever can't be seen grows fur."</small>
       }
     </p>
-    <button
-      class="icon"
-      aria-label="Turn counterclockwise"
-      disabled={hand.chosen_status is none}
-      on.click={hand.turn(-1)}
-    >
-      <Icon name={icons.rotate_ccw}/>
-    </button>
-    <button
-      class="icon"
-      aria-label="Turn clockwise"
-      disabled={hand.chosen_status is none}
-      on.click={hand.turn(1)}
-    >
-      <Icon name={icons.rotate_cw}/>
-    </button>
-    <button disabled={not game.can_undo} on.click={game.undo_move()}>
-      <Icon name={icons.undo_2}/>"Undo"
-    </button>
-    <button disabled={hand.statuses.all(status => status.is_fine())} on.click={hand.take_hint()}>
-      <Icon name={icons.lightbulb}/>"Hint"
-    </button>
+    <div class="buttons">
+      <button
+        class="icon"
+        aria-label="Turn counterclockwise"
+        disabled={hand.chosen_status is none}
+        on.click={hand.turn(-1)}
+      >
+        <Icon name={icons.rotate_ccw}/>
+      </button>
+      <button
+        class="icon"
+        aria-label="Turn clockwise"
+        disabled={hand.chosen_status is none}
+        on.click={hand.turn(1)}
+      >
+        <Icon name={icons.rotate_cw}/>
+      </button>
+      <button disabled={not game.can_undo} on.click={game.undo_move()}>
+        <Icon name={icons.undo_2}/>"Undo"
+      </button>
+      <button disabled={hand.statuses.all(status => status.is_fine())} on.click={hand.take_hint()}>
+        <Icon name={icons.lightbulb}/>"Hint"
+      </button>
+      <button id="show-me-how" on.click={coach.show_me_how()}>
+        <Icon name={icons.wand_sparkles}/>"Show me how"
+      </button>
+    </div>
   </div>
 }
 

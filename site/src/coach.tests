@@ -1,0 +1,181 @@
+import json
+import test_tabs { BrowserTab, css, open_tab, wait }
+import ./player { ask_for_plan, open_with, pick_up, piece, place_of, point, sleep_on_it }
+import ./samples { at, backward_milk, six_dinners }
+
+with test_tabs
+
+fn forecast(tab: BrowserTab) -> Text { tab.texts(css("#forecast"))[0] }
+fn strip(tab: BrowserTab) -> Text { tab.texts(css("#plan")).join("") }
+fn helped_days(tab: BrowserTab) -> Int { tab.count(css(".helped")) }
+
+test "a plan moves nothing until it's carried out, and one Undo takes that back" {
+  tab = open_with(backward_milk)
+  expect forecast(tab) == "Closing now costs 2 points."
+  ask_for_plan(tab)
+  expect strip(tab) == "1 item left to move. Tonight will then cost 0 points."
+  expect place_of(tab, :milk) == "300 100 180" and tab.is_disabled("Undo")
+  tab.click("Do it for me")
+  expect forecast(tab) == "All set for the night." and place_of(tab, :soup) == "100 270 0"
+  expect strip(tab) == "0 items left to move. Tonight will then cost 0 points."
+  tab.click("Undo")
+  expect forecast(tab) == "Closing now costs 2 points." and tab.is_disabled("Undo")
+  expect strip(tab) == "1 item left to move. Tonight will then cost 0 points."
+  expect tab.name_of(css(".helped")) == "Helped on Monday"
+}
+
+test "a shelf that costs nothing gets no question and no mark" {
+  tab = open_with([at(:milk, 300, 100), at(:soup, 100, 270, due: 0)])
+  tab.click("Show me how")
+  expect tab.count(css("dialog")) == 0 and tab.has_text(css(".toast"), "Nothing needs moving.")
+  wait(6s)
+  expect strip(tab) == "" and helped_days(tab) == 0
+}
+
+test "a shelf that can't be bettered gets no plan and no mark" {
+  set_time_limit(120s)
+  tab = open_with([
+    at(:lasagna, 74, 290, due: 0),
+    at(:curry, 224, 290, due: 0),
+    at(:tacos, 374, 290, due: 0),
+    at(:chicken, 524, 290, due: 0),
+    at(:cake, 300, 60, due: 0),
+  ])
+  ask_for_plan(tab)
+  expect tab.has_text(css(".toast"), "I found nothing better.")
+  expect strip(tab) == "" and helped_days(tab) == 0
+}
+
+test "a plan saves furry butter, and leaves it its fur" {
+  tab = open_with([at(:butter, 300, 60, due: 0, age: 2), at(:milk, 300, 280)])
+  expect forecast(tab) == "Closing now costs 17 points."
+  ask_for_plan(tab)
+  expect strip(tab).ends_with("cost 0 points.")
+  tab.click("Do it for me")
+  tab.focus(piece(:butter))
+  expect tab.texts(css("#chosen small")) == ["Due tonight · 5 cm tall · 2 nights of fur"]
+  sleep_on_it(tab)
+  expect tab.texts(css(".news p")) == ["Butter: slid out for dinner, after a shave."]
+  expect tab.texts(css("#score")) == ["Score 100"]
+}
+
+test "a plan that isn't free says what it costs, and the night charges just that" {
+  set_time_limit(120s)
+  tab = open_with(six_dinners)
+  expect forecast(tab) == "Closing now costs 14 points."
+  ask_for_plan(tab)
+  cost = [5, 6, 7, 8, 9, 10].first_where(it => strip(tab).ends_with("then cost {it} points."))
+    else panic("the page says: {strip(tab)}")
+  tab.click("Do it for me")
+  sleep_on_it(tab)
+  expect tab.texts(css("#score")) == ["Score {100 - cost}"]
+}
+
+test "the first week, played by plans, earns three stars and no best score" {
+  set_time_limit(10m)
+  tab = open_tab("/")
+  for day in 0..7 {
+    tab.click("Show me how")
+    expect tab.is_visible("Give up this week's best score?") == (day == 0)
+    if day == 0 { tab.click("Show me a plan") }
+    wait(1s)
+    tab.click("Do it for me")
+    sleep_on_it(tab)
+    tab.press("escape")
+  }
+
+  expect tab.texts(css("#score")) == ["Score 100"] and tab.name_of(css(".stars")) == "3 of 3 stars"
+  expect tab.texts(css("#helped")) == ["7 days were helped by a plan, so no best score was kept."]
+  expect helped_days(tab) == 7 and tab.stored(:local, "best") is none
+  tab.click("Replay this week")
+  expect helped_days(tab) == 0
+}
+
+test "a plan that's hidden and reloaded away still costs the best score, unless it was declined" {
+  (answer, helped, record) = each(("Show me a plan", 1, 50), ("Keep trying", 0, 100))
+  tab = open_with(backward_milk, day: 6)
+  tab.store(:local, "best", "[[\"solo\",50]]")
+  tab.click("Show me how")
+  tab.click(answer)
+  wait(6s)
+  expect tab.is_visible("Hide the plan") == (helped == 1)
+  if helped == 1 { tab.click("Hide the plan") }
+  tab.reload()
+  for _ in 0..12 { tab.press_in(piece(:milk), "e") }
+  sleep_on_it(tab)
+  tab.click("See how the week went")
+  expect tab.texts(css("#score")) == ["Score 100"] and helped_days(tab) == helped
+  expect tab.texts(css("#helped"))
+    == List.filled(helped, "1 day was helped by a plan, so no best score was kept.")
+  tab.click("Play another week")
+  expect tab.texts(css("#solo .best")) == ["Best: {record}"]
+}
+
+test "a plan stays through moves, hints and Undo, and a second one marks the day no more" {
+  set_time_limit(120s)
+  tab = open_with(backward_milk)
+  tab.press_in(piece(:soup), "right")
+  ask_for_plan(tab)
+  tab.click("Undo")
+  expect strip(tab).starts_with("2 items") and helped_days(tab) == 1
+  tab.press_in(piece(:soup), "right")
+  expect strip(tab).starts_with("1 item")
+  tab.click("Hint")
+  expect tab.is_visible("Hide the plan")
+  tab.click("Undo")
+  ask_for_plan(tab)
+  expect json.decode<Week>(tab.stored(:local, "week") else "").helped == [0]
+}
+
+type Ending = hide | door | new_week | reload | other_tab | sleeping_tab
+
+test "a plan ends when it's hidden, or the game moves on" {
+  tab = open_with(backward_milk)
+  ask_for_plan(tab)
+  expect tab.is_visible("Do it for me")
+  match Ending.all[each(0..Ending.all.size)] {
+    :hide => {
+      tab.press_in("Hide the plan", "enter")
+      expect tab.is_focused("Show me how")
+    }
+    :door => tab.click("Close the door")
+    :new_week => {
+      tab.click("New week")
+      tab.click(css("#solo"))
+      expect helped_days(tab) == 0
+    }
+    :reload => tab.reload()
+    :other_tab => open_tab("/").press_in(piece(:soup), "right")
+    :sleeping_tab => {
+      newer = json.encode(Week(:solo, 2))
+      tab.store(:local, "week", newer, is_heard: false)
+      tab.click("Do it for me")
+      expect tab.stored(:local, "week") == newer
+    }
+  }
+
+  expect strip(tab) == "" and not tab.is_visible("Do it for me")
+}
+
+test "a plan is for the shelf that's shown, with the held food set down" {
+  tab = open_with([at(:butter, 300, 100), at(:milk, 500, 200)], helped: [0])
+  pick_up(tab, 500, 200)
+  point(tab, 300, 200)
+  tab.press_in("Show me how", "enter")
+  wait(1s)
+  expect strip(tab) == "1 item left to move. Tonight will then cost 0 points."
+  tab.press_in("Do it for me", "enter")
+  tab.press("ctrl+z")
+  expect place_of(tab, :milk) == "300 200 0" and place_of(tab, :butter) == "300 100 0"
+}
+
+test "no plan is shown if the mark of a helped week can't be saved" {
+  tab = open_with(backward_milk)
+  tab.set_storage_full(true)
+  ask_for_plan(tab)
+  expect tab.is_visible("A plan can't be shown until the game can be saved.")
+  expect strip(tab) == "" and helped_days(tab) == 0
+  tab.set_storage_full(false)
+  ask_for_plan(tab)
+  expect tab.is_visible("Do it for me") and helped_days(tab) == 1
+}
