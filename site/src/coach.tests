@@ -179,3 +179,110 @@ test "no plan is shown if the mark of a helped week can't be saved" {
   ask_for_plan(tab)
   expect tab.is_visible("Do it for me") and helped_days(tab) == 1
 }
+
+// A Sunday whose shopping is still in the bags.
+fn full_house_sunday() -> Week {
+  var week = Week(:family, 3)
+  for day in 0..6 {
+    var search = Search(week.fridge, day)
+    while not search.is_done() { search = search.after_round() }
+    if search.best is some(plan) { week.repack(plan.packed) }
+    week.close_door()
+  }
+
+  week
+}
+
+fn start_thinking(tab: BrowserTab) {
+  tab.click("Show me how")
+  tab.click("Show me a plan")
+  expect strip(tab) == "Thinking…"
+}
+
+test "a new week that's started during the search gets no plan and no mark" {
+  set_time_limit(120s)
+  tab = open_tab("/")
+  tab.store(:local, "week", json.encode(full_house_sunday()))
+  start_thinking(tab)
+  tab.click("New week")
+  expect strip(tab) == "Thinking…"
+  tab.click(css("#family"))
+  always(() => strip(tab) == "" and helped_days(tab) == 0, () => wait(6s))
+  expect tab.texts(css(".note h2")) == ["Monday"]
+}
+
+type Change = move | move_and_back | undo | hint | door | other_tab
+
+test "any change to the game cancels the search" {
+  set_time_limit(120s)
+  tab = open_with(six_dinners)
+  other = open_tab("/")
+  tab.press_in(piece(:paella), "right")
+  start_thinking(tab)
+  match Change.all[each(0..Change.all.size)] {
+    :move => tab.press_in(piece(:paella), "right")
+    :move_and_back => {
+      tab.press_in(piece(:paella), "right")
+      tab.press("left")
+    }
+    :undo => tab.click("Undo")
+    :hint => tab.click("Hint")
+    :door => tab.click("Close the door")
+    :other_tab => other.press_in(piece(:paella), "right")
+  }
+
+  always(() => strip(tab) == "" and helped_days(tab) == 0, () => wait(6s))
+}
+
+test "no plan arrives behind the question about the bags" {
+  tab = open_with(six_dinners + [at(:jam, 100, 640)])
+  start_thinking(tab)
+  tab.click("Close the door")
+  wait(6s)
+  tab.click("Close it anyway")
+  wait(2s)
+  expect tab.is_visible("Open the door on Tuesday") and helped_days(tab) == 0
+}
+
+test "food can be chosen and carried during the search, and the plan doesn't knock it away" {
+  set_time_limit(120s)
+  tab = open_with(six_dinners)
+  start_thinking(tab)
+  tab.click("Show me how")
+  tab.press_in(piece(:paella), "enter")
+  tab.press("right")
+  expect strip(tab) == "Thinking…" and tab.count(css("dialog")) == 0
+  wait(1s)
+  expect tab.is_visible("Do it for me") and tab.count(css(".carried")) == 1
+  expect place_of(tab, :paella) == "448 270 0"
+}
+
+test "the question goes if another tab changes the game" {
+  tab = open_with(backward_milk)
+  tab.click("Show me how")
+  expect tab.count(css("dialog")) == 1
+  open_tab("/").press_in(piece(:soup), "right")
+  expect tab.count(css("dialog")) == 0 and strip(tab) == ""
+}
+
+test "a plan that's shown as another tab closes Sunday's door never leaves a best score" {
+  tab = open_with(backward_milk, day: 6)
+  other = open_tab("/")
+  other.click("Close the door")
+  ask_for_plan(tab)
+  expect tab.is_visible("Do it for me")
+  wait(2s)
+  sleep_on_it(other)
+  expect other.is_visible("See how the week went") and other.stored(:local, "best") is none
+}
+
+test "a tab that slept through a plan can't finish the week as unhelped" {
+  tab = open_with(backward_milk, day: 6)
+  tab.press_in(piece(:milk), "e")
+  var helped = json.decode<Week>(tab.stored(:local, "week") else "")
+  helped.mark_helped()
+  tab.store(:local, "week", json.encode(helped), is_heard: false)
+  if each(true, false) { tab.click("Undo") } else { sleep_on_it(tab) }
+  sleep_on_it(tab)
+  expect tab.is_visible("See how the week went") and tab.stored(:local, "best") is none
+}

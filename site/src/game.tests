@@ -1,6 +1,6 @@
 import json
 import test_tabs { css }
-import ./player { open_with, piece, place_of, sleep_on_it }
+import ./player { ask_for_plan, open_with, piece, place_of, sleep_on_it }
 import ./samples { at }
 
 with test_tabs
@@ -20,7 +20,7 @@ test "a move in a tab that slept through two days doesn't erase them" {
   expect tab.texts(css(".note h2")) == ["Wednesday"]
 }
 
-type Step = turn | slide | hint | undo | close_door | new_week | replay
+type Step = turn | slide | hint | plan | undo | close_door | new_week | replay
 
 test "whatever is done in a tab that slept, it catches up and leaves the newer game alone" {
   set_time_limit(120s)
@@ -33,6 +33,7 @@ test "whatever is done in a tab that slept, it catches up and leaves the newer g
     :turn => tab.press("e")
     :slide => tab.press("left")
     :hint => tab.click("Hint")
+    :plan => ask_for_plan(tab)
     :undo => tab.click("Undo")
     :close_door => sleep_on_it(tab)
     :new_week => {
