@@ -6,13 +6,14 @@ import ./placing
 import ./sight
 import ./sketch { Sketch }
 
-// What counts against a packing: each point that the night would cost, each line that a label lacks,
-// each thing in a dinner's way, each item that has moved, and each millimeter of overlap by the end
-// of the try. A bold try squeezes food past other food. A careful one never does, and goes mostly by
-// points, so it gets somewhere even if there isn't room for everything.
-pub table Manner | per_point: F64 | per_line: F64 | per_blocker: F64 | per_move: F64 | per_overlap: F64 {
-  gentle | 1.0 | 1.0 | 4.0 | 1.5 | 0.3
-  bold | 0.4 | 1.0 | 4.0 | 0.0 | 0.06
+// What counts against a packing: each point that the night would cost, each line that a label
+// lacks, each thing in a dinner's way, each item that has moved, and each millimeter of overlap by
+// the end of the try. A bold try squeezes food past other food. A careful one never does, and goes
+// mostly by points, so it gets somewhere even if there isn't room for everything.
+pub table Manner | per_point: F64 | per_line: F64 | per_blocker: F64 | per_move: F64
+    | per_overlap: F64 {
+  gentle  | 1.0 | 1.0 | 4.0 | 1.5 | 0.3
+  bold    | 0.4 | 1.0 | 4.0 | 0.0 | 0.06
   careful | 0.5 | 0.2 | 0.2 | 0.0 | 1000.0
 }
 
@@ -33,7 +34,13 @@ fn Dice.around(edit self, spread: Int) -> Int { @below(2 * spread + 1) - spread 
 // It's 1 on average, and now and then much more.
 fn Dice.luck(edit self) -> F64 { -(F64(1 + @below(10_000)) / 10_000.0).ln() }
 
-data Tally { cost: Int = 0, lines_short: Int = 0, in_the_way: Int = 0, moved: Int = 0, overlap: F64 = 0.0 }
+data Tally {
+  cost: Int = 0,
+  lines_short: Int = 0,
+  in_the_way: Int = 0,
+  moved: Int = 0,
+  overlap: F64 = 0.0,
+}
 
 fn Tally.of(sketch: Sketch, homes: [Item]) -> Tally {
   var tally = Tally {}

@@ -26,7 +26,7 @@ header button:hover { background: var(--dusk); }
 .tools { grid-area: tools; }
 
 /* It lies on the floor between the lanes and the bags, so the page keeps still when it comes. */
-.plan { grid-area: board; align-self: start; z-index: 1; margin: 72.5% 6% 0; }
+.plan { grid-area: board; align-self: start; z-index: 1; margin: 70.5% 1% 0; }
 
 /* In their usual corner, toasts would cover the button that closes the door. */
 .notices { --toasts-inset: 0.5rem auto auto 1rem; }
@@ -60,7 +60,7 @@ header button:hover { background: var(--dusk); }
 
 @media (max-width: 52rem) {
   main {
-    grid-template: "head" "front" "board" "tools" / minmax(0, 34rem);
+    grid-template: "head" "front" "board" "tools" "note" / minmax(0, 34rem);
     align-content: start;
     gap: 0.5rem;
     padding: 0.5rem;
@@ -69,6 +69,5 @@ header button:hover { background: var(--dusk); }
   h1 { flex-basis: 100%; font-size: 1.5rem; }
   #score { flex: 1; }
   .front { width: 100%; }
-  .plan { grid-area: auto; margin: 0; }
-  .note { grid-area: auto; contain: none; padding-inline: 0.75rem; }
+  .note { contain: none; padding-inline: 0.75rem; }
 }

@@ -1,19 +1,17 @@
 .strip:not(.sr-only) {
   display: flex;
-  flex-wrap: wrap;
   align-items: center;
-  gap: 0.4rem;
-  padding: 0.4rem 0.5rem 0.4rem 0.9rem;
+  gap: 0.3rem;
+  padding: 0.25rem 0.4rem 0.25rem 0.75rem;
   border-radius: 16px;
   background: var(--plan);
   color: #fff;
 }
 
-p { flex: 1 1 7rem; display: flex; align-items: center; gap: 0.5rem; min-height: 2.25rem; margin: 0; font-size: 0.9rem; line-height: 1.2; }
+p { flex: 1; display: flex; align-items: center; gap: 0.5rem; min-height: 2.5rem; margin: 0; font-size: clamp(0.75rem, 1.7dvh, 1rem); line-height: 1.15; }
 strong { display: block; }
-button { outline-color: var(--bulb); }
+button { flex: none; padding-inline: 0.5rem; font-size: 0.85rem; outline-color: var(--bulb); }
 
 @media (max-width: 34rem) {
-  p { flex-basis: 100%; }
-  button { flex: 1; }
+  p { font-size: 0.75rem; }
 }

@@ -2,6 +2,7 @@
 import page
 import ./compass
 import ./game
+import ./ghost { Ghosts }
 import ./hand { Grip }
 import ./item { Item, Surface, left_bag, right_bag, shelf }
 import ./piece { Piece }
@@ -94,6 +95,7 @@ pub view Overhead() {
       </g>
     }
     <Onlooker/>
+    <Ghosts places={hand.left_to_move} chosen={hand.chosen}/>
     if hand.hold is some(hold)
         and (hand.is_carrying or hold.wanted.center.squared_distance(hold.landing.center) > 400) {
       <polygon
