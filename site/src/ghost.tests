@@ -1,12 +1,20 @@
 import json
-import test_tabs { BrowserTab, css }
-import ./player { ask_for_plan, open_with, piece, place_of }
+import test_tabs { BrowserTab, css, open_tab }
+import ./compass { Point }
+import ./food { Food }
+import ./fridge { Fridge }
+import ./item { Item }
+import ./player { ask_for_plan, drop_at, open_with, pick_up, piece, place_of, point, travel }
 import ./samples { at, backward_milk, jumble, six_dinners }
 import ./week { Week }
 
 with test_tabs
 
 fn outlined(tab: BrowserTab) -> List<Text> { tab.texts(css(".outline")) }
+
+fn saved_fridge(tab: BrowserTab) -> Fridge {
+  json.decode<Week>(tab.stored(:local, "week") else "").fridge
+}
 
 test "outlines go and come back as food reaches and leaves its place" {
   tab = open_with(backward_milk)
@@ -51,7 +59,7 @@ test "each outline shows where its food and its label end up, and nothing else m
   })
 
   tab.click("Do it for me")
-  packed = json.decode<Week>(tab.stored(:local, "week") else "").fridge.items
+  packed = saved_fridge(tab).items
   for i, item in items {
     place = packed[item.food]
     label = tab.attribute(css("#piece-{item.food.name} .label"), "points")
@@ -73,4 +81,105 @@ test "the plan's strip covers no food or button, and keeps the page still, at fo
   expect not tab.bounding_boxes(css(".lid, .toolbar, .note")).any(it => it.overlaps(strip))
   expect not tab.overflows_horizontally(css("html"))
     and not tab.overflows_horizontally(css(".plan"))
+}
+
+// Opens a shelf with its plan showing. It gives the planned center of one item, and its planned
+// place as `place_of` would.
+fn open_planned(items: [Item], food: Food) -> (BrowserTab, Point, Text) {
+  tab = open_with(items)
+  ask_for_plan(tab)
+  tab.click("Do it for me")
+  center = saved_fridge(tab).items[food].center
+  place = place_of(tab, food)
+  tab.click("Undo")
+  (tab, center, place)
+}
+
+// The way to the middle of the shelf, where there's room.
+fn inward(center: Point) -> Int {
+  if center.x < 300 { 1 } else { -1 }
+}
+
+test "food that's let go near its outline lands on it, and further off keeps its own angle" {
+  set_time_limit(120s)
+  (tab, goal, planned) = open_planned(backward_milk, :milk)
+  distance = each(10, 30)
+  x = goal.x + distance * inward(goal)
+  pick_up(tab, 300, 100)
+  point(tab, F64(goal.x), F64(goal.y + 3))
+  expect place_of(tab, :milk) == planned
+  drop_at(tab, F64(x), F64(goal.y))
+  expect place_of(tab, :milk) == if distance == 10 { planned } else { "{x} {goal.y} 180" }
+  expect outlined(tab).size == if distance == 10 { 0 } else { 1 }
+}
+
+test "a finger can take the shopping to its outline on a phone" {
+  set_time_limit(120s)
+  (tab, goal, planned) = open_planned([at(:jam, 100, 640, heading: 12)], :jam)
+  tab.resize(360, 740)
+  tab.finger_down(css("#overhead"), 100, 640)
+  tab.finger_move(css("#overhead"), F64(goal.x + 8 * inward(goal)), F64(goal.y))
+  tab.finger_up()
+  expect place_of(tab, :jam) == planned
+}
+
+test "food that's carried by the keys snaps at 15 mm, and turns from the angle that it shows" {
+  set_time_limit(120s)
+  (tab, goal, planned) = open_planned([at(:jam, 100, 640, heading: 12)], :jam)
+  x = goal.x + 16 * inward(goal)
+  tab.press_in(piece(:jam), "enter")
+  travel(tab, 170 - 640, "up", "down")
+  travel(tab, x - 100, "left", "right")
+  travel(tab, goal.y - 170, "up", "down")
+  expect place_of(tab, :jam) == "{x} {goal.y} 180"
+  travel(tab, -inward(goal), "left", "right")
+  expect place_of(tab, :jam) == planned
+  tab.press("e")
+  expect outlined(tab) == ["Jam"]
+  tab.press("q")
+  tab.press("enter")
+  tab.reload()
+  expect place_of(tab, :jam) == planned
+}
+
+test "turning or sliding food beside its outline doesn't snap it, but lifting it does" {
+  set_time_limit(120s)
+  (tab, goal, planned) = open_planned(backward_milk, :milk)
+  tab.click("Do it for me")
+  tab.focus(piece(:milk))
+  travel(tab, 12 * inward(goal), "left", "right")
+  expect place_of(tab, :milk).starts_with("{goal.x + 12 * inward(goal)} {goal.y} ")
+  tab.press("e")
+  tab.click("Turn clockwise")
+  tab.hover(css(".knob .cap"))
+  tab.pointer_down()
+  drop_at(tab, F64(goal.x + 12 * inward(goal)), F64(goal.y - 90))
+
+  // It may have shuffled aside to make room for a turn.
+  milk = saved_fridge(tab).items[:milk]
+  expect milk.heading == 12 and 0 < milk.center.squared_distance(goal) <= 15 * 15
+  tab.press_in(piece(:milk), "enter")
+  tab.press("enter")
+  expect place_of(tab, :milk) == planned
+}
+
+test "a plan that's followed by hand costs what it said" {
+  set_time_limit(120s)
+  tab = open_tab("/")
+  ask_for_plan(tab)
+  tab.click("Do it for me")
+  packed = saved_fridge(tab)
+  tab.click("Undo")
+
+  // Food that finds no room on its outline lands beside it, and is tried again.
+  for _ in 0..4 {
+    for food, place in packed.items {
+      now = saved_fridge(tab).items[food]
+      if now == place { continue }
+      pick_up(tab, F64(now.center.x), F64(now.center.y))
+      drop_at(tab, F64(place.center.x + 5), F64(place.center.y - 5))
+    }
+  }
+
+  expect outlined(tab).is_empty() and tab.texts(css("#forecast")) == ["All set for the night."]
 }

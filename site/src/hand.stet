@@ -22,7 +22,7 @@ pub data Drag { pointer: Int, grip: Grip, pressed_at: Vector, start: Item }
 
 // The player asks for `wanted`, and `landing` is the closest that the item can get to it. There's
 // no `drag` if it's carried by the keys.
-pub data Hold { drag: Drag?, wanted: Item, landing: Item }
+pub data Hold { drag: Drag?, wanted: Item, landing: Item, is_snapped: Bool = false }
 
 pub var chosen: Food? = none
 pub var hold: Hold? = none
@@ -70,7 +70,9 @@ pub fn grab(item: Item, grip: Grip, pointer: Int, pressed_at: Vector) {
 }
 
 pub fn carry_or_set_down(item: Item) {
-  if @hold is none { take_hold(item, none) } else { set_down() }
+  if @hold is not none { return set_down() }
+  take_hold(item, none)
+  bring_to(item)
 }
 
 pub fn stop_carrying() {
@@ -91,7 +93,7 @@ pub fn drag(pointer: Int, to: Vector) {
   if dragged.pointer != pointer { return }
   center = Vector.at(dragged.start.center)
   match dragged.grip {
-    :body => reach_for(Item { ..held.wanted, center: (center + to - dragged.pressed_at).rounded() })
+    :body => bring_to(Item { ..held.wanted, center: (center + to - dragged.pressed_at).rounded() })
     :knob => {
       notch = ((to - center).angle() / F64(degrees_per_notch)).round().to_int_clamped()
       reach_for(Item { ..held.wanted, heading: compass.turned(0, notch) }, within: elbow_room)
@@ -104,6 +106,19 @@ fn reach_for(wanted: Item, within: Int = 150) {
   if edit @hold is some(hold) {
     hold.wanted = wanted
     hold.landing = landing else hold.landing
+    hold.is_snapped = false
+  }
+}
+
+// Only the landing snaps, so food that's brought past its outline gets its own angle back. A wall
+// or other food can keep it near its outline when the hand isn't, and that counts too.
+fn bring_to(wanted: Item) {
+  reach_for(wanted)
+  plan = game.plan else return
+  fridge = game.week.fridge
+  if edit @hold is some(hold) {
+    hold.landing = plan.snapped(fridge, wanted) else plan.snapped(fridge, hold.landing) else return
+    hold.is_snapped = true
   }
 }
 
@@ -122,10 +137,8 @@ pub fn put_back() { @hold = none }
 
 pub fn turn(clockwise: Int) {
   if @hold is some(hold) {
-    return reach_for(Item {
-      ..hold.wanted,
-      heading: compass.turned(hold.wanted.heading, clockwise),
-    })
+    from = if hold.is_snapped { hold.landing } else { hold.wanted }
+    return reach_for(Item { ..from, heading: compass.turned(from.heading, clockwise) })
   }
 
   item = @chosen_status?.item else return
@@ -142,7 +155,7 @@ pub fn turn(clockwise: Int) {
 pub fn nudge(toward: Heading, stride: Int) {
   if @hold is some(hold) {
     moved = Item { ..hold.wanted, center: hold.wanted.center.stepped(toward, stride) }
-    if @is_carrying { reach_for(placing.pulled_onto(kitchen, moved)) }
+    if @is_carrying { bring_to(placing.pulled_onto(kitchen, moved)) }
     return
   }
 

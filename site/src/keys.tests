@@ -1,5 +1,5 @@
-import test_tabs { BrowserTab, css }
-import ./player { open_with, pick_up, piece, place_of, point }
+import test_tabs { css }
+import ./player { open_with, pick_up, piece, place_of, point, travel }
 import ./samples { at, jumble }
 
 with test_tabs
@@ -64,12 +64,6 @@ test "the keys can move food by a millimeter, as a drag can" {
   tab = open_with([at(:butter, 300, 100), at(:milk, 344, 200)])
   tab.press_in(piece(:milk), "shift+right")
   expect place_of(tab, :milk) == "345 200 0" and tab.name_of(piece(:butter)) == "Butter, in sight"
-}
-
-fn travel(tab: BrowserTab, distance: Int, backward: Str, forward: Str) {
-  key = if distance < 0 { backward } else { forward }
-  for _ in 0..distance.abs() / 8 { tab.press(key) }
-  for _ in 0..distance.abs() % 8 { tab.press("shift+{key}") }
 }
 
 test "the keys can take the shopping to any place and angle that has room" {

@@ -82,3 +82,18 @@ pub fn Plan.left_to_move(self, fridge: Fridge) -> List<Item> {
 
   @packed.items.values().filter(place => fridge.items.get(place.food) != place)
 }
+
+// How near its planned center an item has to be brought to snap to it, in millimeters.
+pub const snap_distance = 15
+
+// The planned place and angle of food that's been brought near it, if there's room there.
+pub fn Plan.snapped(self, fridge: Fridge, brought: Item) -> Item? {
+  claim if @packed.items.get(brought.food) is some(place) {
+    is_near = brought.center.squared_distance(place.center) <= 15 * 15
+    result == if is_near and fridge.has_room_for(place) { some(place) } else { none }
+  }
+
+  place = try @packed.items.get(brought.food)
+  is_near = brought.center.squared_distance(place.center) <= snap_distance * snap_distance
+  if is_near and fridge.has_room_for(place) { place } else { none }
+}

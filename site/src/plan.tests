@@ -34,3 +34,12 @@ test "there's no plan that overlaps, overhangs, leaves food out or saves nothing
   )
   expect Plan.of(fridge_of([backward_milk, soup]), 0, proposed) is none
 }
+
+test "food snaps from 15 mm away and no further, and only if there's room" {
+  asked = fridge_of([backward_milk, soup])
+  plan = Plan.of(asked, 0, [at(:milk, 500, 100), soup]) else panic("it's free")
+  expect plan.snapped(asked, at(:milk, 509, 112, heading: 12)) == at(:milk, 500, 100)
+  expect plan.snapped(asked, at(:milk, 515, 101, heading: 12)) is none
+  expect plan.snapped(asked, at(:soup, 500, 100)) is none
+  expect plan.snapped(asked.after_putting(at(:soup, 500, 190)), at(:milk, 510, 100)) is none
+}

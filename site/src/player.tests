@@ -54,3 +54,10 @@ pub fn ask_for_plan(tab: BrowserTab) {
   if tab.is_visible("Show me a plan") { tab.click("Show me a plan") }
   wait(1s)
 }
+
+// Presses arrow keys to go so many millimeters.
+pub fn travel(tab: BrowserTab, distance: Int, backward: Str, forward: Str) {
+  key = if distance < 0 { backward } else { forward }
+  for _ in 0..distance.abs() / 8 { tab.press(key) }
+  for _ in 0..distance.abs() % 8 { tab.press("shift+{key}") }
+}
