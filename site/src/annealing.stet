@@ -38,7 +38,7 @@ data Tally {
   cost: Int = 0,
   lines_short: Int = 0,
   in_the_way: Int = 0,
-  moved: Int = 0,
+  moved: F64 = 0.0,
   overlap: F64 = 0.0,
 }
 
@@ -47,7 +47,7 @@ fn Tally.of(sketch: Sketch, homes: [Item]) -> Tally {
   for i, home in homes {
     standing = sketch.standing(i)
     tally.cost += standing.cost
-    tally.moved += Int(sketch.item(i) != home)
+    tally.moved += disturbance(sketch.item(i), home)
     tally.lines_short += standing.lines_short
     tally.in_the_way += standing.in_the_way
     tally.overlap += standing.overlap
@@ -56,20 +56,28 @@ fn Tally.of(sketch: Sketch, homes: [Item]) -> Tally {
   tally
 }
 
+// A move counts as 1, and as a little more if it goes far or leaves the label askew.
+fn disturbance(item: Item, home: Item) -> F64 {
+  if item == home { return 0.0 }
+  turn = compass.turned(item.heading, -roughly_facing_eye(item.center))
+  distance = F64(item.center.squared_distance(home.center)).sqrt()
+  1.0 + distance / 4000.0 + F64(min(turn, compass.notches - turn)) / 200.0
+}
+
 // Overlap counts for more and more, so that it's gone by the end.
 fn Tally.badness(self, manner: Manner, progress: F64) -> F64 {
   manner.per_point * F64(@cost)
     + manner.per_line * F64(@lines_short)
     + manner.per_blocker * F64(@in_the_way)
-    + manner.per_move * F64(@moved)
+    + manner.per_move * @moved
     + manner.per_overlap * @overlap * (0.2 + 0.8 * progress * progress)
 }
 
 pub data Try { manner: Manner, moves: Int, seed: u16 }
 pub data Packing { items: List<Item>, cost: Int }
 
-// The cheapest packing that it meets with no overlap, and of those the one that moves the fewest
-// items from `homes`. It sets out from `start`, which has the same food in the same order.
+// The cheapest packing that it meets with no overlap, and of those the one that's least disturbed
+// from `homes`. It sets out from `start`, which has the same food in the same order.
 pub fn anneal(homes: [Item], start: [Item], today: Day, attempt: Try) -> Packing {
   manner = attempt.manner
   var dice = Dice { state: 7919 * (Int(attempt.seed) + 1) }
@@ -123,7 +131,8 @@ fn shifted(item: Item, home: Item, edit dice: Dice) -> Item {
       placing.pulled_onto(bag, Item { ..item, center: anywhere, heading: compass.leftward })
     }
     1..=2 => home
-    3..=6 => shelved_at(item, anywhere, edit dice)
+    3 => shelved_at(item, home.center, edit dice)
+    4..=6 => shelved_at(item, anywhere, edit dice)
     7..=10 => shelved_at(item, near, edit dice)
     11..=20 => {
       heading = compass.turned(item.heading, dice.around(2))

@@ -54,7 +54,7 @@ table manner_of(round: u16, cost_so_far: Int) -> Manner {
 
 // More food needs more moves. But each takes longer, so a round is cut short on a crammed shelf.
 fn moves_for(manner: Manner, items: Int) -> Int {
-  moves = min(50 * items * items, 2_000_000 / (items * items))
+  moves = min(700 * items, 2_000_000 / (items * items))
   if manner == :bold { 2 * moves } else { moves }
 }
 

@@ -1,4 +1,4 @@
-import ./samples { at, fridge_of, jumble, six_dinners }
+import ./samples { at, backward_milk, fridge_of, jumble, six_dinners }
 import ./shopping { Household }
 import ./week { Week }
 import ./food { Food }
@@ -29,6 +29,12 @@ test "at least 95 nights in 100 have a free plan, for each household" {
   set_time_limit(10m)
   household = Household.all[each(0..3)]
   expect 100 * List.filled_by(6, seed => free_nights(household, u32(seed))).sum() >= 95 * 6 * 7
+}
+
+test "milk that only needs turning is turned where it stands" {
+  asked = fridge_of(backward_milk)
+  plan = plan_for(asked, 0) else panic("the milk can be turned")
+  expect plan.left_to_move(asked) == [at(:milk, 300, 100)]
 }
 
 test "six dinners that can't all slide out get a plan that misses one or two" {
