@@ -170,6 +170,6 @@ pub fn take_hint() {
     @chosen = moved.food
     game.place(moved)
   } else {
-    toasts.show("I'm stumped. Try moving a few things to the bags, and repacking.")
+    toasts.show("I'm stumped. Try \"Show me how\", which repacks the whole shelf.")
   }
 }

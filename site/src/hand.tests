@@ -132,6 +132,7 @@ test "a hint owns up when nothing helps, and covers none of the day's buttons" {
   tab.resize(width, height)
   tab.click("Hint")
   expect tab.has_text(css(".toast"), "I'm stumped") and tab.is_disabled("Undo")
+  expect tab.has_text(css(".toast"), "Show me how")
   toast = tab.bounding_box(css(".toast"))
   expect not tab.bounding_boxes(css(".toolbar button, .note button")).any(it => it.overlaps(toast))
 }

@@ -25,10 +25,17 @@ pub view Help(on.close) {
       "You start with {score.full_marks} points. A coat of fur costs {score.fur_cost}, "
       "a missed dinner {score.missed_dinner_cost}, and food that walks out or is left in a bag {score.loss_cost}."
     </p>
+    <p>
+      <strong>"Stuck? "</strong>
+      "Hint is free, and makes one good move. \"Show me how\" plans the whole shelf: "
+      "take each item to its dashed outline, where it snaps into place, or press \"Do it for me\". "
+      "A day with a plan counts as helped, and a week with such a day sets no best score."
+    </p>
     <details>
       <summary>"Playing by keyboard"</summary>
       <p>
-        "Choose an item with Tab. Enter or Space lifts it over the other food, and sets it down."
+        "Choose an item with Tab. Enter or Space lifts it over the other food, and sets it down. "
+        "While it's lifted, it snaps to its outline."
       </p>
       <shortcuts.Sheet commands={keys.commands}/>
     </details>

@@ -39,6 +39,7 @@ test "the keys do nothing behind the rules" {
   tab.focus(piece(:milk))
   tab.click("How to play")
   expect tab.has_text(css("dialog"), "A coat of fur costs 2, a missed dinner 5")
+  expect tab.has_text(css("dialog"), "Hint is free") and tab.has_text(css("dialog"), "Show me how")
   tab.press("e")
   tab.click("Back to the fridge")
   expect place_of(tab, :milk) == "100 100 0"
