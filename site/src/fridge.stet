@@ -40,6 +40,14 @@ pub fn Fridge.bagged(self) -> List<Item> {
   @items.values().filter(item => not item.is_shelved())
 }
 
+// All the food, in an order that doesn't depend on which came home first.
+pub fn Fridge.in_shop_order(self) -> List<Item> {
+  claim every _, item in @items { result.has(item) }
+  claim every item in result { @items.get(item.food) == item }
+
+  @items.values().sorted_by(item => Int(item.food))
+}
+
 // An item is never in its own way, so this also says whether one can be moved.
 pub fn Fridge.has_room_for(self, item: Item) -> Bool {
   claim result

@@ -1,5 +1,4 @@
 // A better way to pack tonight's shelf. Anything may propose one, and the real rules decide here.
-import ./food { Food }
 import ./fridge { Fridge, has_same_food }
 import ./item { Day, Item }
 import ./score
@@ -45,8 +44,7 @@ fn repacked(asked: Fridge, proposed: [Item]) -> Fridge? {
   packed
 }
 
-// Putting one item back can let another go back too, so this goes round until none can. It takes
-// them in the shop's order, so that it doesn't matter which came home first.
+// Putting one item back can let another go back too, so this goes on until none can.
 fn with_least_moved(asked: Fridge, take packed: Fridge, today: Day) -> Fridge {
   proved require has_same_food(asked, packed)
 
@@ -54,22 +52,27 @@ fn with_least_moved(asked: Fridge, take packed: Fridge, today: Day) -> Fridge {
   claim score.at_stake(result, today) <= score.at_stake(old packed, today)
   claim every _, item in asked.items { not is_moved_in_vain(item, result, today) }
 
-  var cost = score.at_stake(packed, today)
-  loop {
-    var is_settled = true
-    for food in Food.all {
-      item = asked.items.get(food) else continue
-      if packed.items.get(food) == item or not packed.has_room_for(item) { continue }
-      calmer = packed.after_putting(item)
-      calmer_cost = score.at_stake(calmer, today)
-      if calmer_cost > cost { continue }
-      packed = calmer
-      cost = calmer_cost
-      is_settled = false
-    }
-
-    if is_settled { return packed }
+  while first_that_could_stay(asked, packed, today) is some(item) {
+    packed = packed.after_putting(item)
   }
+
+  packed
+}
+
+fn first_that_could_stay(asked: Fridge, packed: Fridge, today: Day) -> Item? {
+  claim if result is some(item) {
+    asked.items.get(item.food) == item and is_moved_in_vain(item, packed, today)
+  } else {
+    every _, item in asked.items { not is_moved_in_vain(item, packed, today) }
+  }
+
+  cost = score.at_stake(packed, today)
+  for item in asked.in_shop_order() {
+    if packed.items.get(item.food) == item or not packed.has_room_for(item) { continue }
+    if score.at_stake(packed.after_putting(item), today) <= cost { return item }
+  }
+
+  none
 }
 
 // The planned places of the food that isn't at its place and angle yet.

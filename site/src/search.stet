@@ -2,7 +2,7 @@
 // the shelf and the day, and the page can stop it at any time and have the best so far.
 import ./annealing { Manner, Try }
 import ./fridge { Fridge }
-import ./item { Day, Item }
+import ./item { Day }
 import ./plan { Plan }
 import ./score
 
@@ -20,9 +20,9 @@ pub fn Search.is_done(self) -> Bool {
 pub fn Search.after_round(take self) -> Search {
   to_beat = @best?.cost else score.at_stake(@asked, @today)
   manner = manner_of(@round, to_beat)
-  homes = in_shop_order(@asked)
+  homes = @asked.in_shop_order()
   start = if manner == :careful and @best is some(plan) {
-    in_shop_order(plan.packed)
+    plan.packed.in_shop_order()
   } else {
     copy homes
   }
@@ -56,8 +56,4 @@ table manner_of(round: u16, cost_so_far: Int) -> Manner {
 fn moves_for(manner: Manner, items: Int) -> Int {
   moves = min(700 * items, 2_000_000 / (items * items))
   if manner == :bold { 2 * moves } else { moves }
-}
-
-fn in_shop_order(fridge: Fridge) -> List<Item> {
-  fridge.items.values().sorted_by(it => Int(it.food))
 }

@@ -1,3 +1,4 @@
+import ./item { Item }
 import ./samples { at, backward_milk, fridge_of, jumble, six_dinners }
 import ./shopping { Household }
 import ./week { Week }
