@@ -100,9 +100,7 @@ pub fn show_plan(asked: Week, found: Plan) {
 pub fn hide_plan() { @plan = none }
 
 pub fn follow_plan() {
-  var next = copy @week
-  next.repack(@plan?.packed else return)
-  save_step(next)
+  if @plan is some(shown) { save_step(shown.carried_out(@week)) }
 }
 
 // Returns false if the game is no longer the one that the player closed the door on.

@@ -2,6 +2,7 @@
 import ./fridge { Fridge, has_same_food }
 import ./item { Day, Item }
 import ./score
+import ./week { Week }
 
 // It's for the shelf `asked`, and packs the same food as in `packed`.
 pub type Plan {
@@ -73,6 +74,19 @@ fn first_that_could_stay(asked: Fridge, packed: Fridge, today: Day) -> Item? {
   }
 
   none
+}
+
+// The week with everything in its planned place, however it has been moved since the plan was made.
+pub fn Plan.carried_out(self, take week: Week) -> Week {
+  spec before = old week
+  claim result.nights == before.nights and result.helped == before.helped
+  claim has_same_food(before.fridge, result.fridge)
+  claim if before.nights.size == @today and has_same_food(@asked, before.fridge) {
+    score.at_stake(result.fridge, result.today()) == @cost
+  }
+
+  week.repack(@packed)
+  week
 }
 
 // The planned places of the food that isn't at its place and angle yet.
