@@ -47,7 +47,7 @@ pub action show_me_how() {
   @asked = week
   if not week.is_helped() {
     is_sure = await dialog.confirm(
-      "Give up this week's best score?",
+      "Count this week as helped?",
       detail: "A day on which a plan is shown counts as helped. You keep your points and stars, but a week with a helped day sets no best score.",
       accept: "Show me a plan",
       decline: "Keep trying",

@@ -76,7 +76,7 @@ test "the first week, played by plans, earns three stars and no best score" {
   tab = open_tab("/")
   for day in 0..7 {
     tab.click("Show me how")
-    expect tab.is_visible("Give up this week's best score?") == (day == 0)
+    expect tab.is_visible("Count this week as helped?") == (day == 0)
     if day == 0 { tab.click("Show me a plan") }
     wait(1s)
     tab.click("Do it for me")
