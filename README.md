@@ -2,7 +2,7 @@
 
 A puzzle about keeping one refrigerator shelf for a week. Pack it so that every label can be seen from the door and tonight's dinner can slide straight out. Each night some food is eaten, each morning more arrives, and whatever was hidden grows fur. After two nights it has eyes, and on the third it walks out.
 
-Drag food from the bags to the shelf, and turn it by its yellow knob, the wheel or the buttons. By keyboard, Tab chooses an item, the arrows slide it (a millimeter at a time with Shift), and Q and E turn it. Enter or Space lifts it over the other food, and sets it down. The sight lines and the view from the door follow as you go. When the note has no complaints, close the door. There are three sizes of household, and the game is saved in your browser.
+Drag food from the bags to the shelf, and turn it by its yellow knob, the wheel or the buttons. By keyboard, Tab chooses an item, the arrows slide it (a millimeter at a time with Shift), and Q and E turn it. Enter or Space lifts it over the other food, and sets it down. The sight lines and the view from the door follow as you go. When the note has no complaints, close the door. If you're stuck, Hint makes one move, and "Show me how" plans the whole shelf. There are three sizes of household, and the game is saved in your browser.
 
 It's written in Stet, whose pages are experimental. It has been tried only in Chromium.
 
@@ -28,10 +28,21 @@ Weeks after the first are dealt at random. Hint is free, and looks only one move
 ### Show me how
 
 - **A plan** gives every item a place and an angle at which tonight costs nothing. Failing that, it's the cheapest that was found, if that beats the shelf as it stands, and it may leave food in a bag. It never moves an item that could stay put, with the rest unchanged, at no extra cost.
-- **The search** takes five seconds at most, and any change to the game cancels it. The same shelf on the same day gets the same plan.
-- **Each item that's away from its place or angle** has a dashed outline there. Food that's dragged, or carried by the keys, to within 15 mm of its outline's center snaps to it if there's room. Turning and sliding don't snap. "Do it for me" moves everything at once, as one step to undo.
-- **A plan lasts** through moves, hints and Undo. It ends when it's hidden, the door closes, a week is started or replayed, the page is reloaded, or another tab changes the game.
-- **A day on which a plan was shown is helped,** and a week with such a day sets no best score. Points and stars are the same. The player is asked before a week's first plan. A new or replayed week starts unhelped, and so does a game that was saved before there were plans.
+- **The search** takes five seconds at most, and any change to the game cancels it, as does pressing "Close the door". The same shelf on the same day gets the same plan. The one exception is a device too slow to finish in time, which gets the best plan so far.
+- **Each item that's away from its place or angle** has a dashed outline there. Food that's dragged, or carried by the keys, to within 15 mm of its outline's center snaps to it if there's room. So does food that's lifted by the keys from that near. Turning and sliding don't snap. "Do it for me" moves everything at once, as one step to undo.
+- **A plan lasts** through moves, hints and Undo. A second plan takes its place. It ends when it's hidden, the door closes, a week is started or replayed, the page is reloaded, or another tab changes the game.
+- **A day on which a plan was shown is helped,** and a week with such a day sets no best score. Points and stars are the same. Until a week is helped, the player is asked before each search. A new or replayed week starts unhelped, and so does a game that was saved before there were plans.
+- **A week's first plan isn't shown if the game can't be saved,** since a reload would then lose the mark.
+
+These were measured in weeks that were played by plans alone. The first week is free on all seven nights.
+
+| Household | Free nights, in 400 weeks | Median time | 95 in 100 within | Longest | Nights timed |
+|-|-|-|-|-|-|
+| Just me | 2,800 of 2,800 | 0.05 s | 0.07 s | 0.13 s | 56 |
+| Roommates | 2,800 of 2,800 | 0.08 s | 0.17 s | 0.22 s | 56 |
+| Full house | 2,784 of 2,800 (99.4%) | 0.12 s | 0.63 s | 2.2 s | 140 |
+
+The rates are for seeds 1000 to 1399, which the search wasn't tuned on. The times are from the press to the plan, on the built page in Chromium, on a four-core cloud machine. There, shelves that were crammed with 18 to 27 items took up to 1.7 s, and the page never paused for more than 25 ms. No real phone has been timed.
 
 ## What's proved
 
@@ -51,6 +62,10 @@ The rules use whole numbers and exact fractions. They treat a round item as havi
 | Each morning all of that day's shopping arrives, fresh and in the bags, and nothing else appears. No food is bought twice, or is due before it comes. | shopping, week | If a save was edited to have some of it already, that food doesn't come again. How much is stocked on Monday, and how much is due each night, are only tested. |
 | A move is made just when there's room and the week isn't over. It changes no other item, and doesn't change an age or a due day. | week | Which move a drag or a key asks for is only tested. |
 | No two items overlap, and each stands wholly on the shelf or in a bag. | fridge | |
+| A plan has the same food as the shelf that it was asked for, with the same fur and due days. Its stated cost is what the rules charge for it, and is less than that shelf's. It moves nothing that could stay put at no extra cost. | plan, search | That the search finds a plan at all, how cheap it is, and that it's the same each time, are only tested. |
+| "Do it for me" leaves a shelf that costs what the plan said, on the plan's day and with the plan's food. It changes no fur, due day or past night, and adds or removes no food. | plan, week | That the page drops a plan when the day or the week changes, and that one followed by hand costs the same, are only tested. |
+| The food that's left to move is just what's away from its planned place or angle. Food snaps just when it's within 15 mm and there's room. | plan | Which gestures snap, and what's drawn, are only tested. |
+| A day is marked as helped once, and no change to a week takes a mark away. No handler passes a helped week to the function that records best scores. | week, app | That a plan is shown only after the question and on a marked day, and that the mark outlasts Undo, reloads and other tabs, are only tested. |
 | No handler passes a night with food in a bag unless the player has answered yes. | app | The question's words are only tested. Stet's claims about pages are experimental. |
 
 The proofs share the table of directions, the shape that `reach` gives each item, and the places of the eye, the shelf and the bags. That those match real angles, turned boxes and circles is only tested. The proofs are about calls that return, so they don't rule out a panic.
@@ -62,14 +77,18 @@ The proofs share the table of directions, the shape that `reach` gives each item
 
 ## What's only tested
 
-Everything else is only tested: best scores, where a dropped item lands, saving, the controls and all that's drawn.
+Everything else is only tested: which score is kept as the best, where a dropped item lands, saving, the controls and all that's drawn.
 
 - model.tests compares sight lines and lanes on generated shelves with true circles and boxes. The game may call a miss of 1.2 mm a touch, and a graze of 0.15 mm a miss.
 - perspective.tests checks on generated shelves that the view from the door covers a spot just when the rules call its line blocked, to within a unit of the picture.
 - forecast.tests reads the note, the lanes and the marks on 14 jumbled shelves, two for each day, and on six more in the middle of a drag or a turn. Then it closes the door, and checks that they came true.
 - keys.tests carries food by keyboard to an exact place and angle on six jumbled shelves.
 - shopping.tests keeps one seed's deal for each household, since a save holds only the seed of the shopping that's to come.
+- sketch.tests compares the search's quick arithmetic with the rules, on generated shelves. search.tests plays the first week and six of each household by plans alone.
+- coach.tests and ghost.tests have the cases of "Show me how", each way to cancel a search or end a plan, and a second tab that plays meanwhile.
 - The other page tests include interrupted drags, a second finger, a door that's closed twice, full storage, two tabs that play at once, and a tab that missed another's saves.
+
+The five-second limit, and the notice that the search's script couldn't be loaded, have no test, since a page test can't slow or break a worker. Both were tried by hand in Chromium.
 
 ## The code
 
@@ -80,9 +99,12 @@ It's all in site/src. The shopping's lemmas are in site/src/proofs, and proofs/f
 | Exact geometry | compass, crossing, footprint |
 | The rules | food, item, label, fridge, sight, lane, night, shopping, week, score |
 | Help for the player | placing, survey, hint |
-| State and input | game, hand, keys |
-| The picture from above | shapes, overhead, scenery, piece, fur |
+| Finding a plan | sketch, annealing, search, plan |
+| State and input | game, hand, keys, coach |
+| The picture from above | shapes, overhead, scenery, piece, fur, ghost |
 | The picture from the door | perspective, doorway, packet |
 | The rest of the page | app, toolbar, calendar, checklist, evening, summary, new_week, help |
 
-It uses Stet's look, icons, dialog, toasts, shortcuts and extra/undo. It leaves out extra/sortable and extra/gestures, which reorder a list and pan a picture, where this page places things freely. It leaves out extra/data_table too, since its short lists have no columns, and tooltips, since the toolbar describes the chosen item on a touch screen as well.
+It uses Stet's look, icons, dialog, toasts, shortcuts, worker and extra/undo. It leaves out extra/sortable and extra/gestures, which reorder a list and pan a picture, where this page places things freely. It leaves out extra/data_table too, since its short lists have no columns, and tooltips, since the toolbar describes the chosen item on a touch screen as well.
+
+The search runs as JavaScript in a worker. Wasm would be about twice as fast, but Stet refuses a Wasm export beside the page-wide claims in app.stet, and those matter more.
