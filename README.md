@@ -2,7 +2,7 @@
 
 A puzzle about keeping one refrigerator shelf for a week. Pack it so that every label can be seen from the door and tonight's dinner can slide straight out. Each night some food is eaten, each morning more arrives, and whatever was hidden grows fur. After two nights it has eyes, and on the third it walks out.
 
-Drag food from the bags to the shelf, and turn it by its yellow knob, the wheel or the buttons. By keyboard, Tab chooses an item, the arrows slide it (a millimeter at a time with Shift), and Q and E turn it. Enter or Space lifts it over the other food, and sets it down. The sight lines and the view from the door follow as you go. When the note has no complaints, close the door. If you're stuck, Hint makes one move, and "Show me how" plans the whole shelf. There are three sizes of household, and the game is saved in your browser.
+Drag food from the bags to the shelf, and turn it by its yellow knob, the wheel or the buttons. "Face the door", or F, turns the labels that are out of sight in one press. By keyboard, Tab chooses an item, the arrows slide it (a millimeter at a time with Shift), and Q and E turn it. Enter or Space lifts it over the other food, and sets it down. The sight lines and the view from the door follow as you go. When the note has no complaints, close the door. If you're stuck, Hint makes one move, and "Show me how" plans the whole shelf. There are three sizes of household, and the game is saved in your browser.
 
 It's written in Stet, whose pages are experimental. It has been tried only in Chromium.
 
@@ -20,17 +20,24 @@ SPEC.md leaves a good deal open. These are the readings that the page keeps.
 - **Hidden food ages one step a night,** and food in sight doesn't age. Fur never goes away.
 - **Food that's left in a bag** is thrown out overnight, after a warning.
 - **A week starts at 100 points.** A step of fur costs 2, a missed dinner 5, and food that's lost 10. It takes 50, 80 and 100 points to earn one, two and three stars.
-- **Food that's still held** is set down where it's shown when the door closes, a hint or a plan is asked for, or a plan is carried out.
+- **Food that's still held** is set down where it's shown when the door closes, "Face the door" is pressed, a hint or a plan is asked for, or a plan is carried out.
 - **Tabs share one game.** A tab that slept through another's moves catches up at its next change, and drops that change.
 
 Weeks after the first are dealt at random. Hint is free, and looks only one move ahead.
+
+### Face the door
+
+- **A press turns the shelved food whose label is out of sight** to face straight at the door, each item on its own center. That's judged once, before anything turns, and whether or not a turn helps. Food that's in sight or in a bag keeps its angle.
+- **A box with no room to turn keeps its angle too,** since food never overlaps or overhangs, and a press never moves a center. Room is judged on the shelf as it ends up, so boxes that make room for each other turn together. If two need the same space, the one that's earlier in the shop's list (food.stet) gets it.
+- **A notice counts the items whose angle changed,** and they're one step to undo. If there are none, it says "Nothing turned." and adds no step. Food that was set down first is a step of its own.
+- **It's free,** marks no day as helped, and snaps nothing to an outline. It needs no item to be chosen, and does nothing while the door is closing or once the week is over. Holding F down is one press.
 
 ### Show me how
 
 - **A plan** gives every item a place and an angle at which tonight costs nothing. Failing that, it's the cheapest that was found, if that beats the shelf as it stands, and it may leave food in a bag. It never moves an item that could stay put, with the rest unchanged, at no extra cost.
 - **The search** takes five seconds at most, and any change to the game cancels it, as does pressing "Close the door". The same shelf on the same day gets the same plan. The one exception is a device too slow to finish in time, which gets the best plan so far.
 - **Each item that's away from its place or angle** has a dashed outline there. Food that's dragged, or carried by the keys, to within 15 mm of its outline's center snaps to it if there's room. So does food that's lifted by the keys from that near. Turning and sliding don't snap. "Do it for me" moves everything at once, as one step to undo.
-- **A plan lasts** through moves, hints and Undo. A second plan takes its place. It ends when it's hidden, the door closes, a week is started or replayed, the page is reloaded, or another tab changes the game.
+- **A plan lasts** through moves, hints, "Face the door" and Undo. A second plan takes its place. It ends when it's hidden, the door closes, a week is started or replayed, the page is reloaded, or another tab changes the game.
 - **A day on which a plan was shown is helped,** and a week with such a day sets no best score. Points and stars are the same. Until a week is helped, the player is asked before each search. A new or replayed week starts unhelped, and so does a game that was saved before there were plans.
 - **A week's first plan isn't shown if the game can't be saved,** since a reload would then lose the mark.
 
