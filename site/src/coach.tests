@@ -211,7 +211,7 @@ test "a new week that's started during the search gets no plan and no mark" {
   expect tab.texts(css(".note h2")) == ["Monday"]
 }
 
-type Change = move | move_and_back | undo | hint | door | other_tab
+type Change = move | move_and_back | undo | face_door | hint | door | other_tab
 
 test "any change to the game cancels the search" {
   set_time_limit(120s)
@@ -226,6 +226,7 @@ test "any change to the game cancels the search" {
       tab.press("left")
     }
     :undo => tab.click("Undo")
+    :face_door => tab.click("Face the door")
     :hint => tab.click("Hint")
     :door => tab.click("Close the door")
     :other_tab => other.press_in(piece(:paella), "right")

@@ -68,9 +68,18 @@ pub fn place(item: Item) {
   save_step(next)
 }
 
-fn save_step(take next: Week) {
+pub fn face_door() {
+  var next = copy @week
+  turned = next.face_door()
+  if not save_step(next) { return }
+  toasts.show(
+    if turned == 0 { "Nothing turned." } else { "Turned {turned.with_noun("item", "items")}." }
+  )
+}
+
+fn save_step(take next: Week) -> ignorable Bool {
   if next != @week { @history.record(@week.fridge) }
-  _ = save(@week, next)
+  save(@week, next)
 }
 
 pub fn undo_move() {

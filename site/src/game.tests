@@ -20,7 +20,7 @@ test "a move in a tab that slept through two days doesn't erase them" {
   expect tab.texts(css(".note h2")) == ["Wednesday"]
 }
 
-type Step = turn | slide | hint | plan | undo | close_door | new_week | replay
+type Step = turn | slide | face_door | hint | plan | undo | close_door | new_week | replay
 
 test "whatever is done in a tab that slept, it catches up and leaves the newer game alone" {
   set_time_limit(120s)
@@ -32,6 +32,7 @@ test "whatever is done in a tab that slept, it catches up and leaves the newer g
   match step {
     :turn => tab.press("e")
     :slide => tab.press("left")
+    :face_door => tab.click("Face the door")
     :hint => tab.click("Hint")
     :plan => ask_for_plan(tab)
     :undo => tab.click("Undo")

@@ -152,6 +152,15 @@ pub fn turn(clockwise: Int) {
   }
 }
 
+pub fn face_door() {
+  if game.is_closing or game.week.is_over() { return }
+  shown = copy @preview
+  set_down()
+
+  // In a tab that slept, setting down catches up with a game that the player hasn't seen.
+  if game.week == shown { game.face_door() }
+}
+
 pub fn nudge(toward: Heading, stride: Int) {
   if @hold is some(hold) {
     moved = Item { ..hold.wanted, center: hold.wanted.center.stepped(toward, stride) }

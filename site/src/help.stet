@@ -16,6 +16,11 @@ pub view Help(on.close) {
       "Sight lines can pass over low things, so tall ones do best at the back."
     </p>
     <p>
+      <strong>"Save some turning. "</strong>
+      "\"Face the door\", or F, is free, and turns each hidden label on the shelf straight to the door. "
+      "Food that's in sight keeps its angle, and so does a box with no room to turn where it stands."
+    </p>
+    <p>
       <strong>"Clear a lane for dinner. "</strong>
       "Food that's due tonight is eaten only if it's seen and can slide straight out."
     </p>

@@ -1,10 +1,10 @@
-// Playing by keyboard. Tab chooses an item, and these keys act on it.
+// Playing by keyboard. Tab chooses an item, and most of these keys act on it.
 import widgets/shortcuts { Command }
 import ./compass { Heading }
 import ./game
 import ./hand
 
-pub type Action = nudge(Heading) | edge(Heading) | turn(Int) | undo | let_go
+pub type Action = nudge(Heading) | edge(Heading) | turn(Int) | face_door | undo | let_go
 
 // How far an arrow key moves an item, in millimeters. With Shift it's one.
 const stride = 8
@@ -20,6 +20,7 @@ pub const commands = [
   Command { id: Action.edge(compass.doorward), label: "Edge forward", keys: "shift+down" },
   Command { id: Action.turn(-1), label: "Turn counterclockwise", keys: "q" },
   Command { id: Action.turn(1), label: "Turn clockwise", keys: "e" },
+  Command { id: Action.face_door, label: "Face the door", keys: "f" },
   Command { id: Action.let_go, label: "Put back what's held", keys: "escape" },
   Command { id: Action.undo, label: "Undo", keys: "mod+z" },
 ]
@@ -27,13 +28,16 @@ pub const commands = [
 var listener = shortcuts.Listener()
 
 // While nothing is chosen, the arrow keys are left to scroll the page.
-live available = commands.filter(command => hand.chosen_status is not none or command.id == :undo)
+live available =
+  commands.filter(command => hand.chosen_status is not none or command.id is :face_door | :undo)
 
 pub fn press(event: KeyEvent) {
   match @listener.press(event, @available) else return {
     :nudge(toward) => hand.nudge(toward, stride)
     :edge(toward) => hand.nudge(toward, 1)
     :turn(clockwise) => hand.turn(clockwise)
+    // A key that's held down would go on to turn the labels that its first press hid.
+    :face_door => if not event.repeat { hand.face_door() }
     :undo => game.undo_move()
     :let_go => if hand.hold is none { hand.choose(none) } else { hand.put_back() }
   }

@@ -34,6 +34,7 @@ pub view Toolbar(...div) {
       >
         <Icon name={icons.rotate_cw}/>
       </button>
+      <button on.click={hand.face_door()}>"Face the door"</button>
       <button disabled={not game.can_undo} on.click={game.undo_move()}>
         <Icon name={icons.undo_2}/>"Undo"
       </button>

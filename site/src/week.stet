@@ -1,6 +1,7 @@
 // One game, from Monday morning to Sunday night.
 import json { Json }
 import ./compass { Heading, Point }
+import ./facing
 import ./food { Food }
 import ./fridge { Fridge, has_same_food }
 import ./item { Day, Item, days_in_week }
@@ -132,6 +133,13 @@ pub fn Week.repack(edit self, packed: Fridge) {
   })
 
   if is_same_food and not @is_over() { @fridge = packed }
+}
+
+// Returns how many items' angles changed. Does nothing if the week is over.
+pub fn Week.face_door(edit self) -> Int {
+  if @is_over() { return 0 }
+  before = replace(edit @fridge, facing.faced(@fridge))
+  before.items.values().count(item => @fridge.items.get(item.food) != item)
 }
 
 pub fn Week.mark_helped(edit self) {
