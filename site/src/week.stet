@@ -7,6 +7,7 @@ import ./fridge { Fridge, has_same_food }
 import ./item { Day, Item, days_in_week }
 import ./night { Outcome }
 import ./shopping { Household, Purchase }
+import ./sight
 
 pub const day_names = ["Monday", "Tuesday", "Wednesday", "Thursday", "Friday", "Saturday", "Sunday"]
 
@@ -137,8 +138,23 @@ pub fn Week.repack(edit self, packed: Fridge) {
 
 // Returns how many items' angles changed. Does nothing if the week is over.
 pub fn Week.face_door(edit self) -> Int {
+  spec items = (old @fridge).items
+  claim identical(self, Week { ..old self, fridge: @fridge })
+  claim @fridge == if @is_over() { old @fridge } else { facing.faced(old @fridge) }
+  claim result == items.values().count(it => @fridge.items.get(it.food)?.heading != it.heading)
+
+  // Nothing slides or leaves the shelf, and food that's in sight or in a bag is left as it was.
+  claim every food, item in items {
+    @fridge.items.get(food) is some(after)
+      and after.center == item.center
+      and after.is_shelved() == item.is_shelved()
+      and (after == item
+        or (item.is_shelved() and not sight.is_seen(item, (old @fridge).shelved())))
+  }
+
   if @is_over() { return 0 }
-  before = replace(edit @fridge, facing.faced(@fridge))
+  before = copy @fridge
+  @repack(facing.faced(before))
   before.items.values().count(item => @fridge.items.get(item.food) != item)
 }
 
