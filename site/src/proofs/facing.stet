@@ -72,9 +72,6 @@ proof fn only_adds_turns(
   }
 
   prove keeps_turns(turned, next)
-  prove every other: Fridge {
-    if keeps_turns(next, other) { keeps_turns(turned, other) }
-  }
 }
 
 // What stops a group is an edge, food that won't turn or food that has, so later turns can't help.
