@@ -68,6 +68,7 @@ The rules use whole numbers and exact fractions. They treat a round item as havi
 | The calendar's dinner for tonight is just the food that's due, and for a past night just what its record says was due. | week | Nights to come, and what the calendar draws, are only tested. |
 | Each morning all of that day's shopping arrives, fresh and in the bags, and nothing else appears. No food is bought twice, or is due before it comes. | shopping, week | If a save was edited to have some of it already, that food doesn't come again. How much is stocked on Monday, and how much is due each night, are only tested. |
 | A move is made just when there's room and the week isn't over. It changes no other item, and doesn't change an age or a due day. | week | Which move a drag or a key asks for is only tested. |
+| "Face the door" changes nothing but the angles of shelved food whose label was out of sight, and turns those straight to the door. It moves no center, and changes no fur, due day, past night or helped day. No more of that food has room to turn, alone or together. Its count is of the angles that changed, and once the week is over it turns nothing. | facing, week | Which of two boxes gets a space that both need, setting down held food, the notice, Undo, and that a press does nothing while the door is closing, are only tested. |
 | No two items overlap, and each stands wholly on the shelf or in a bag. | fridge | |
 | A plan has the same food as the shelf that it was asked for, with the same fur and due days. Its stated cost is what the rules charge for it, and is less than that shelf's. It moves nothing that could stay put at no extra cost. | plan, search | That the search finds a plan at all, how cheap it is, and that it's the same each time, are only tested. |
 | "Do it for me" leaves a shelf that costs what the plan said, on the plan's day and with the plan's food. It changes no fur, due day or past night, and adds or removes no food. | plan, week | That the page drops a plan when the day or the week changes, and that one followed by hand costs the same, are only tested. |
@@ -92,6 +93,7 @@ Everything else is only tested: which score is kept as the best, where a dropped
 - keys.tests carries food by keyboard to an exact place and angle on six jumbled shelves.
 - shopping.tests keeps one seed's deal for each household, since a save holds only the seed of the shopping that's to come.
 - sketch.tests compares the search's quick arithmetic with the rules, on generated shelves. search.tests plays the first week and six of each household by plans alone.
+- toolbar.tests has the cases of "Face the door". facing.tests has boxes that are in each other's way, and on 60 crowded shelves tries every choice of the food that a press left unturned.
 - coach.tests and ghost.tests have the cases of "Show me how", each way to cancel a search or end a plan, and a second tab that plays meanwhile.
 - The other page tests include interrupted drags, a second finger, a door that's closed twice, full storage, two tabs that play at once, and a tab that missed another's saves.
 
@@ -99,13 +101,13 @@ The five-second limit, and the notice that the search's script couldn't be loade
 
 ## The code
 
-It's all in site/src. The shopping's lemmas are in site/src/proofs, and proofs/found has the proofs that took a long search.
+It's all in site/src. The lemmas of shopping and facing are in site/src/proofs, and proofs/found has the proofs that took a long search.
 
 | Part | Files |
 |-|-|
 | Exact geometry | compass, crossing, footprint |
 | The rules | food, item, label, fridge, sight, lane, night, shopping, week, score |
-| Help for the player | placing, survey, hint |
+| Help for the player | placing, facing, survey, hint |
 | Finding a plan | sketch, annealing, search, plan |
 | State and input | game, hand, keys, coach |
 | The picture from above | shapes, overhead, scenery, piece, fur, ghost |
