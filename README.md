@@ -53,30 +53,51 @@ The rates are for seeds 1000 to 1399, which the search wasn't tuned on. The time
 
 ## What's proved
 
-The rules use whole numbers and exact fractions. They treat a round item as having 24 sides.
+The proofs are about the game's rules. Three gaps apply to all of them:
 
-| What's proved | Where | Where the proof stops |
-|-|-|-|
-| A label counts as seen just when three of its five spots face the eye and have a line from it on which no point is in another item. A spot on the shelf faces the eye if, from above, it's within 74.9 degrees of straight on, and never beyond 75.6. A blocked line stops at the nearest thing in its way. | sight | |
-| Each spot is halfway up the item's labeled side, within a millimeter of its surface, and faces outward. | label | How the five are spread across the label that's drawn is only tested. |
-| Food is eaten just when it's on the shelf, due, seen, and touches nothing at any moment of its slide out. Nothing that's wholly behind it or to one side can block it. It's due on its night and every later one. | lane, night, item | |
-| Closing the door ages each hidden item by exactly one step, and it leaves on the third. An item in sight is either eaten or left exactly as it was. No other change to a week alters any fur. | night, week | That one press passes one night, and that Undo can't go back across it, are only tested. |
-| The rules are given all the food on the shelf, and nothing else. | fridge | |
-| An item is marked as hidden just when it will grow fur that night, and "slides straight out" just when it will be eaten. The food that's listed as in a dinner's way is just what it would touch. | survey | The wording of a complaint, and that the views are given the right day and show these answers, are only tested. |
-| The night's record has one entry for each item, which says what really became of it. Each costs what the rules above say. The score is 100 less those costs, down to 0, and earns stars at 50, 80 and 100. | night, week, score | The report's sentences, and the totals that the views add up, are only tested. |
-| The cost that the note forecasts is what the rules charge for that shelf. A hint's move always lowers it. | score, hint | That a hint finds a move at all is only tested, and it can miss one. |
-| The calendar's dinner for tonight is just the food that's due, and for a past night just what its record says was due. | week | Nights to come, and what the calendar draws, are only tested. |
-| Each morning all of that day's shopping arrives, fresh and in the bags, and nothing else appears. No food is bought twice, or is due before it comes. | shopping, week | If a save was edited to have some of it already, that food doesn't come again. How much is stocked on Monday, and how much is due each night, are only tested. |
-| A move is made just when there's room and the week isn't over. It changes no other item, and doesn't change an age or a due day. | week | Which move a drag or a key asks for is only tested. |
-| "Face the door" changes nothing but the angles of shelved food whose label was out of sight, and turns those straight to the door. It moves no center, and changes no fur, due day, past night or helped day. No more of that food has room to turn, alone or together. Its count is of the angles that changed, and once the week is over it turns nothing. | facing, week | Which of two boxes gets a space that both need, setting down held food, the notice, Undo, and that a press does nothing while the door is closing, are only tested. |
-| No two items overlap, and each stands wholly on the shelf or in a bag. | fridge | |
-| A plan has the same food as the shelf that it was asked for, with the same fur and due days. Its stated cost is what the rules charge for it, and is less than that shelf's. It moves nothing that could stay put at no extra cost. | plan, search | That the search finds a plan at all, how cheap it is, and that it's the same each time, are only tested. |
-| "Do it for me" leaves a shelf that costs what the plan said, on the plan's day and with the plan's food. It changes no fur, due day or past night, and adds or removes no food. | plan, week | That the page drops a plan when the day or the week changes, and that one followed by hand costs the same, are only tested. |
-| The food that's left to move is just what's away from its planned place or angle. Food snaps just when it's within 15 mm and there's room. | plan | Which gestures snap, and what's drawn, are only tested. |
-| A day is marked as helped once, and no change to a week takes a mark away. No handler passes a helped week to the function that records best scores. | week, app | That a plan is shown only after the question and on a marked day, and that the mark outlasts Undo, reloads and other tabs, are only tested. |
-| No handler passes a night with food in a bag unless the player has answered yes. | app | The question's words are only tested. Stet's claims about pages are experimental. |
+- **The page is only tested,** apart from the two rules marked *app* below. That covers which move a drag or a key asks for, whether the rules are given the shelf and day that you see, and all that's drawn, worded or added up on screen. REVIEWS.md has a case in which the door closes on a shelf that you haven't seen.
+- **The shapes are taken as given.** The proofs treat a round item as having 24 sides, and use the game's own table of angles and its places for the eye, the shelf and the bags. That these match real circles and turned boxes is only tested.
+- **A crash isn't ruled out.** The proofs say only that an answer is right if there is one.
 
-The proofs share the table of directions, the shape that `reach` gives each item, and the places of the eye, the shelf and the bags. That those match real angles, turned boxes and circles is only tested. The proofs are about calls that return, so they don't rule out a panic.
+The names in italics are the files that have the claims.
+
+**Seeing a label**
+
+- A label is seen just when at least three of its five spots face the eye, with no other food in the line to them. A spot faces the eye up to about 75 degrees from straight on. A blocked line stops at the nearest thing in its way. *sight*
+- Each spot is on the item's labeled side, halfway up, and faces outward. How the five are spread across the label is only tested. *label*
+- All the food on the shelf is checked for being in the way, and none in the bags. *fridge, night*
+
+**Closing the door**
+
+- Food is eaten just when it's on the shelf, due, seen, and can slide out without touching anything. Nothing that's wholly behind it or to one side can block its slide. A missed dinner stays due. *lane, night, item*
+- Each hidden item ages exactly one step, and walks out on its third. An item in sight is either eaten or left as it was. Food in a bag is thrown out. Nothing but a night changes fur. That one press passes one night, and that Undo can't go back across it, are only tested. *night, week*
+- A night never passes with food in a bag unless you've answered yes to a question. *app*
+- The night's record says what really became of each item, and charges what the rules above say. The score is 100 less those charges, down to 0, and earns stars at 50, 80 and 100. *night, week, score*
+- Each morning, all of that day's shopping arrives fresh in the bags, and nothing else appears. No food is bought twice, or is due before it comes. (If a save was edited to have some of it already, that food doesn't come again.) How much is stocked on Monday, and how much is due each night, are only tested. *shopping, week*
+
+**What the note and the calendar say**
+
+- An item is called hidden just when it would grow fur that night, and "slides straight out" just when it would be eaten. The food that's said to block a dinner is just what that dinner would touch. *survey*
+- The forecast is what closing the door on that shelf would cost. *score*
+- The calendar lists just the food that's due tonight, and what was due on past nights. Nights to come are only tested. *week*
+
+**Moving food**
+
+- No two items overlap, and each stands wholly on the shelf or in a bag. *fridge*
+- A move is made just when there's room and the week isn't over. It changes no other item, and no fur or due day. *week*
+- "Face the door" turns only shelved food whose label was out of sight, and turns it straight to the door. Once held food has been set down, it changes nothing else. It does nothing when the week is over. It skips such food only if there's no room to turn it, alone or together with others. Its count is of the angles that changed. Which of two boxes gets a space that both need is only tested. *facing, week*
+
+**Hints and plans**
+
+- A hint's move always lowers the night's cost. *hint*
+- A plan has the same food, fur and due days as the shelf that it was made for. It costs less than that shelf, and states its cost truly. *plan, search*
+- No one item that a plan moves could be put back, with the rest as planned, at no extra cost. A plan may still move more items than it needs to. *plan*
+- "Do it for me" changes only places and angles. On the plan's own day, it leaves a shelf that costs what the plan said. That the page drops a plan when the day or the week changes, and that one followed by hand costs the same, are only tested. *plan, week*
+- The food that's "left to move" is just what's away from its planned place or angle. Food snaps to its outline just when it's within 15 mm and there's room. *plan*
+- A day is marked as helped only once, and no move or night takes the mark away. That every plan marks its day, after the question, and that the mark outlasts Undo, reloads and other tabs, are only tested. *week*
+- The step that records a best score is never given a helped week. That nothing else sets a best score is only tested. *app*
+
+It isn't proved that a hint or a plan is found when there is one, and either can miss. How cheap a plan is, and that it's the same each time, are only tested. The two rules marked *app* rest on Stet's claims about pages, which are experimental.
 
 ## What's checked as it runs
 
