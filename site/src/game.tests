@@ -1,7 +1,9 @@
 import json
-import test_tabs { css }
-import ./player { ask_for_plan, open_with, piece, place_of, sleep_on_it }
-import ./samples { at }
+import test_tabs { css, wait }
+import ./player {
+  ask_for_plan, open_with, pick_up, piece, place_of, point, saved_game, sleep_on_it,
+}
+import ./samples { at, backward_milk }
 
 with test_tabs
 
@@ -47,6 +49,53 @@ test "whatever is done in a tab that slept, it catches up and leaves the newer g
   expect tab.texts(css("h2")) == ["Wednesday"] and tab.is_disabled("Undo")
   expect tab.stored(:local, "week") == newer
   expect tab.has_text(css(".toast"), "another tab")
+}
+
+// Closing the door on it costs 19.
+fn risky_wednesday() -> Text {
+  saved_game(
+    [at(:butter, 300, 60, age: 2), at(:milk, 300, 280), at(:soup, 100, 270, heading: 12, due: 2)],
+    day: 2,
+  )
+}
+
+test "with food in hand, a tab that slept only catches up, and the next press acts" {
+  set_time_limit(5m)
+  button = each("Close the door", "Hint", "Face the door", "Show me how")
+  is_dragging = each(false, true)
+  tab = open_with(backward_milk)
+  if is_dragging {
+    pick_up(tab, 300, 100)
+    point(tab, 340, 100)
+  } else {
+    tab.press_in(piece(:milk), "enter")
+  }
+
+  tab.store(:local, "week", risky_wednesday(), is_heard: false)
+  if is_dragging {
+    tab.press_in(button, "enter")
+    tab.pointer_up()
+  } else {
+    tab.click(button)
+  }
+
+  expect tab.texts(css(".toast > span"))
+    == ["The game has moved on in another tab, so here it is as it stands."]
+  wait(6s)
+  expect tab.texts(css("#score, h2, #forecast"))
+    == ["Score 100", "Wednesday", "Closing now costs 19 points."]
+  expect tab.count(css("dialog, .outline, .helped")) == 0
+  expect json.decode<Week>(tab.stored(:local, "week") else "")
+    == json.decode<Week>(risky_wednesday())
+
+  if is_dragging { tab.press("enter") } else { tab.click(button) }
+  wait(2s)
+  expect match button {
+    "Close the door" => tab.texts(css("#score")) == ["Score 81"]
+    "Hint" => place_of(tab, :soup) == "60 280 0"
+    "Face the door" => place_of(tab, :soup) == "100 270 0"
+    else => tab.is_visible("Count this week as helped?")
+  }
 }
 
 test "a save that's damaged, or that couldn't be written, isn't taken for another tab's" {

@@ -5,18 +5,18 @@ import ./food { Food }
 import ./item { Item }
 import ./samples { fridge_of }
 
-// Opens a saved game that has just these items. With no helped days, it's a save from before there
+// The save of a game that has just these items. With no helped days, it's one from before there
 // were plans.
-pub fn open_with(items: [Item], day: Int = 0, helped: [Int] = []) -> BrowserTab {
+pub fn saved_game(items: [Item], day: Int = 0, helped: [Int] = []) -> Text {
   marks = if helped.is_empty() { "" } else { ",\"helped\":{json.encode(helped.list())}" }
   fridge = json.encode(fridge_of(items))
   nights = List.filled(day, "[]").join(",")
+  "\{\"household\":\"solo\",\"seed\":1,\"fridge\":{fridge},\"nights\":[{nights}]{marks}}"
+}
+
+pub fn open_with(items: [Item], day: Int = 0, helped: [Int] = []) -> BrowserTab {
   tab = open_blank_tab()
-  tab.store(
-    :local,
-    "week",
-    "\{\"household\":\"solo\",\"seed\":1,\"fridge\":{fridge},\"nights\":[{nights}]{marks}}",
-  )
+  tab.store(:local, "week", saved_game(items, day: day, helped: helped))
   tab.visit("/")
   tab
 }
