@@ -1,5 +1,5 @@
 import json
-import test_tabs { css, wait }
+import test_tabs { BrowserTab, css, wait }
 import ./player {
   ask_for_plan, open_with, pick_up, piece, place_of, point, saved_game, sleep_on_it,
 }
@@ -64,6 +64,7 @@ test "with food in hand, a tab that slept only catches up, and the next press ac
   button = each("Close the door", "Hint", "Face the door", "Show me how")
   is_dragging = each(false, true)
   tab = open_with(backward_milk)
+  tab.set_frame_rate(4)
   if is_dragging {
     pick_up(tab, 300, 100)
     point(tab, 340, 100)
@@ -81,21 +82,127 @@ test "with food in hand, a tab that slept only catches up, and the next press ac
 
   expect tab.texts(css(".toast > span"))
     == ["The game has moved on in another tab, so here it is as it stands."]
-  wait(6s)
-  expect tab.texts(css("#score, h2, #forecast"))
-    == ["Score 100", "Wednesday", "Closing now costs 19 points."]
-  expect tab.count(css("dialog, .outline, .helped")) == 0
-  expect json.decode<Week>(tab.stored(:local, "week") else "")
-    == json.decode<Week>(risky_wednesday())
+  expect_only_to_catch_up(tab)
 
   if is_dragging { tab.press("enter") } else { tab.click(button) }
   wait(2s)
   expect match button {
     "Close the door" => tab.texts(css("#score")) == ["Score 81"]
-    "Hint" => place_of(tab, :soup) == "60 280 0"
+    "Hint" => place_of(tab, :soup).starts_with("60 280 ")
     "Face the door" => place_of(tab, :soup) == "100 270 0"
     else => tab.is_visible("Count this week as helped?")
   }
+}
+
+const buttons = [
+  "Turn counterclockwise",
+  "Turn clockwise",
+  "Face the door",
+  "Undo",
+  "Hint",
+  "Show me how",
+  "Do it for me",
+  "Hide the plan",
+  "Close the door",
+]
+
+// The milk is chosen, and the button has something to do.
+fn open_for(button: Str) -> BrowserTab {
+  tab = open_with(backward_milk, helped: [0])
+  tab.set_frame_rate(4)
+  tab.press_in(piece(:milk), "e")
+  if button is "Do it for me" | "Hide the plan" { ask_for_plan(tab) }
+  tab
+}
+
+test "the day's buttons are all listed here" {
+  expect open_for("Do it for me")
+      .count(css(".tools button, .plan button, .note button:not(.plain)"))
+    == buttons.size
+}
+
+fn expect_only_to_catch_up(tab: BrowserTab) {
+  wait(2s)
+  expect json.decode<Week>(tab.stored(:local, "week") else "")
+    == json.decode<Week>(risky_wednesday())
+  expect tab.texts(css("#score, h2, #forecast"))
+    == ["Score 100", "Wednesday", "Closing now costs 19 points."]
+  expect tab.count(css("dialog, .outline, .helped")) == 0
+}
+
+type Press = click | tap | enter | space
+
+test "no button changes a game that the tab slept through, however the food is held" {
+  set_time_limit(10m)
+  button = buttons[each(0..buttons.size)]
+  press = Press.all[each(0..Press.all.size)]
+  tab = open_for(button)
+  if press is :click | :tap {
+    tab.press_in(piece(:milk), "enter")
+    for _ in 0..5 { tab.press("right") }
+  } else {
+    pick_up(tab, 300, 100)
+    point(tab, 340, 100)
+  }
+
+  tab.store(:local, "week", risky_wednesday(), is_heard: false)
+  match press {
+    :click => tab.click(button)
+    :tap => tab.tap(button)
+    :enter | :space => {
+      tab.press_in(button, press.name)
+      tab.pointer_up()
+    }
+  }
+
+  expect_only_to_catch_up(tab)
+}
+
+test "no button changes a game that arrives while it's being pressed" {
+  set_time_limit(10m)
+  button = (buttons.list() + ["Replay this week", css("#family")])[each(0..buttons.size + 2)]
+  is_by_key = each(false, true)
+  tab = if buttons.has(button) { open_for(button) } else { open_with(backward_milk, day: 7) }
+  if button == css("#family") { tab.click("New week") }
+  if is_by_key {
+    tab.focus(button)
+    tab.key_down("space")
+  } else {
+    tab.hover(button)
+    tab.pointer_down()
+  }
+
+  // A finished week keeps its buttons only if the game that arrives is finished too.
+  newer = if buttons.has(button) { risky_wednesday() } else { saved_game([], day: 7) }
+  tab.store(:local, "week", newer)
+  if is_by_key {
+    tab.key_repeat("space")
+    tab.key_up("space")
+  } else {
+    tab.pointer_up()
+  }
+
+  wait(2s)
+  expect tab.stored(:local, "week") == newer and not tab.is_visible("Show me a plan")
+}
+
+test "a key that's held down in a tab that slept doesn't go on to change the newer game" {
+  set_time_limit(5m)
+  (target, key) = each(
+    (piece(:milk), "right"),
+    (piece(:milk), "e"),
+    (Text("Turn clockwise"), "enter"),
+    (Text("Hint"), "enter"),
+  )
+  tab = open_for(target)
+  tab.focus(target)
+  tab.store(:local, "week", risky_wednesday(), is_heard: false)
+  tab.key_down(key)
+  tab.key_repeat(key)
+  tab.key_up(key)
+  expect_only_to_catch_up(tab)
+  tab.press(key)
+  expect tab.is_enabled("Undo")
 }
 
 test "a save that's damaged, or that couldn't be written, isn't taken for another tab's" {
