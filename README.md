@@ -21,7 +21,7 @@ SPEC.md leaves a good deal open. These are the readings that the page keeps.
 - **Food that's left in a bag** is thrown out overnight, after a warning.
 - **A week starts at 100 points.** A step of fur costs 2, a missed dinner 5, and food that's lost 10. It takes 50, 80 and 100 points to earn one, two and three stars.
 - **Food that's still held** is set down where it's shown when the door closes, "Face the door" is pressed, a hint or a plan is asked for, or a plan is carried out.
-- **Tabs share one game.** A tab that slept through another's moves catches up at its next change, and drops that change.
+- **Tabs share one game.** A tab that slept through another's moves catches up at its next change, and drops that change. Setting food down is such a change. No press changes a game that the tab wasn't showing when the press began, even if the key or the button is held down.
 
 Weeks after the first are dealt at random. Hint is free, and looks only one move ahead.
 
@@ -55,7 +55,7 @@ The rates are for seeds 1000 to 1399, which the search wasn't tuned on. The time
 
 The proofs are about the game's rules. Three gaps apply to all of them:
 
-- **The page is only tested,** apart from the two rules marked *app* below. That covers which move a drag or a key asks for, whether the rules are given the shelf and day that you see, and all that's drawn, worded or added up on screen. REVIEWS.md has a case in which the door closes on a shelf that you haven't seen.
+- **The page is only tested,** apart from the two rules marked *app* below. That covers which move a drag or a key asks for, whether the rules are given the shelf and day that you see, and all that's drawn, worded or added up on screen.
 - **The shapes are taken as given.** The proofs treat a round item as having 24 sides, and use the game's own table of angles and its places for the eye, the shelf and the bags. That these match real circles and turned boxes is only tested.
 - **A crash isn't ruled out.** The proofs say only that an answer is right if there is one.
 
@@ -116,7 +116,8 @@ Everything else is only tested: which score is kept as the best, where a dropped
 - sketch.tests compares the search's quick arithmetic with the rules, on generated shelves. search.tests plays the first week and six of each household by plans alone.
 - toolbar.tests has the cases of "Face the door". facing.tests has boxes that are in each other's way, and on 60 crowded shelves tries every choice of the food that a press left unturned.
 - coach.tests and ghost.tests have the cases of "Show me how", each way to cancel a search or end a plan, and a second tab that plays meanwhile.
-- The other page tests include interrupted drags, a second finger, a door that's closed twice, full storage, two tabs that play at once, and a tab that missed another's saves.
+- game.tests presses each of the day's buttons by mouse, finger, Enter and Space, with food in hand, in a tab that missed another's saves. It also has another tab's game arrive in the middle of each press.
+- The other page tests include interrupted drags, a second finger, a door that's closed twice, full storage, and two tabs that play at once.
 
 The five-second limit, and the notice that the search's script couldn't be loaded, have no test, since a page test can't slow or break a worker. Both were tried by hand in Chromium.
 
@@ -130,7 +131,7 @@ It's all in site/src. The lemmas of shopping and facing are in site/src/proofs, 
 | The rules | food, item, label, fridge, sight, lane, night, shopping, week, score |
 | Help for the player | placing, facing, survey, hint |
 | Finding a plan | sketch, annealing, search, plan |
-| State and input | game, hand, keys, coach |
+| State and input | game, game_button, hand, keys, coach |
 | The picture from above | shapes, overhead, scenery, piece, fur, ghost |
 | The picture from the door | perspective, doorway, packet |
 | The rest of the page | app, toolbar, calendar, checklist, evening, summary, new_week, help |

@@ -21,4 +21,4 @@ li:hover strong { text-decoration: underline; }
 .fine .words, #forecast.fine { color: #0b7346; }
 
 footer { padding-top: 0.7rem; border-top: 2px dashed #e6dbb8; }
-footer button { flex: none; min-height: 2.75rem; padding-inline: 1.25rem; border: 2px solid var(--primary); font-weight: 700; }
+footer :global(button) { flex: none; min-height: 2.75rem; padding-inline: 1.25rem; border: 2px solid var(--primary); font-weight: 700; }

@@ -2,6 +2,7 @@
 import icons { Icon }
 import ./evening
 import ./game
+import ./game_button { GameButton }
 import ./hand
 import ./score
 import ./survey { Status }
@@ -37,9 +38,9 @@ pub view Checklist() {
         "Closing now costs {@at_stake} points."
       }
     </p>
-    <button class.primary={@at_stake == 0} on.click={evening.close_door()}>
+    <GameButton class.primary={@at_stake == 0} on.press={evening.close_door()}>
       <Icon name={icons.moon}/>"Close the door"
-    </button>
+    </GameButton>
   </footer>
 }
 

@@ -10,7 +10,7 @@
 
 p { flex: 1; display: flex; align-items: center; gap: 0.5rem; min-height: 2.5rem; margin: 0; font-size: clamp(0.75rem, 1.7dvh, 1rem); line-height: 1.15; }
 strong { display: block; }
-button { flex: none; padding-inline: 0.5rem; font-size: 0.85rem; outline-color: var(--bulb); }
+.strip :global(button) { flex: none; padding-inline: 0.5rem; font-size: 0.85rem; outline-color: var(--bulb); }
 
 @media (max-width: 34rem) {
   p { font-size: 0.75rem; }

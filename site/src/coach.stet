@@ -4,6 +4,7 @@ import widgets/dialog
 import widgets/toasts
 import ./evening
 import ./game
+import ./game_button { GameButton }
 import ./hand
 import ./plan { Plan }
 import ./score
@@ -36,8 +37,7 @@ pub action show_me_how() {
   skip if running
 
   if think.running or game.is_closing { return }
-  hand.set_down()
-  if game.week.is_over() { return }
+  if not hand.set_down() or game.week.is_over() { return }
   if score.at_stake(game.week.fridge, game.week.today()) == 0 {
     toasts.show("Nothing needs moving.")
     return
@@ -92,8 +92,7 @@ fn run_rounds(take week: Week) -> Bool {
 }
 
 fn do_it_for_me() {
-  hand.set_down()
-  game.follow_plan()
+  if hand.set_down() { game.follow_plan() }
 }
 
 fn hide_plan() {
@@ -117,9 +116,9 @@ pub view PlanStrip(...div) {
       }
     </p>
     if game.plan is not none {
-      <button disabled={hand.left_to_move.is_empty()} on.click={do_it_for_me()}>
+      <GameButton disabled={hand.left_to_move.is_empty()} on.press={do_it_for_me()}>
         "Do it for me"
-      </button>
+      </GameButton>
       <button on.click={hide_plan()}>"Hide the plan"</button>
     }
   </div>

@@ -21,7 +21,7 @@ task drop_stale_report {
 pub action close_door() {
   skip if running
 
-  hand.set_down()
+  if not hand.set_down() { return }
   evening = copy game.week
   left_out = evening.fridge.bagged().map(item => item.food)
   if not left_out.is_empty() {

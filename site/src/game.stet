@@ -25,7 +25,10 @@ tested claim if @plan is some(shown) {
   shown.today == @week.today() and @week.helped.has(shown.today)
 }
 
-live saved = storage.slot("week", Week(:roommates, first_seed), on.outside_change: forget_day())
+// How often this tab has taken in another's game. A press during which this changes does no more.
+pub var catch_ups = 0
+
+live saved = storage.slot("week", Week(:roommates, first_seed), on.outside_change: catch_up())
 live saved_scores = storage.slot("best", Map<Household, Int>())
 
 pub live week = @saved.value
@@ -39,6 +42,11 @@ fn forget_day() {
   @plan = none
 }
 
+fn catch_up() {
+  forget_day()
+  @catch_ups += 1
+}
+
 // Saves `next` in place of the game that the player saw. A tab that slept may have missed newer
 // saves, and then this only catches up with them, and returns false.
 fn save(take seen: Week, take next: Week) -> Bool {
@@ -49,7 +57,7 @@ fn save(take seen: Week, take next: Week) -> Bool {
   })
 
   if not is_current {
-    forget_day()
+    catch_up()
     toasts.show("The game has moved on in another tab, so here it is as it stands.")
   }
 
@@ -61,8 +69,9 @@ pub fn start(household: Household, seed: u32) {
   _ = save(@week, Week(household, seed))
 }
 
-pub fn place(item: Item) {
-  if @is_closing { return }
+// Returns false if the door is closing, or the tab had to catch up instead.
+pub fn place(item: Item) -> ignorable Bool {
+  if @is_closing { return false }
   var next = copy @week
   next.move(item.food, item.center, item.heading)
   save_step(next)

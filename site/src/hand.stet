@@ -63,20 +63,24 @@ pub fn choose(food: Food?) {
 }
 
 pub fn grab(item: Item, grip: Grip, pointer: Int, pressed_at: Vector) {
-  if @is_carrying { return set_down() }
-  if @hold is none or is_dragged_by(pointer) {
+  if @is_carrying {
+    _ = set_down()
+  } else if @hold is none or is_dragged_by(pointer) {
     take_hold(item, Drag { pointer, grip, pressed_at, start: item })
   }
 }
 
 pub fn carry_or_set_down(item: Item) {
-  if @hold is not none { return set_down() }
-  take_hold(item, none)
-  bring_to(item)
+  if @hold is none {
+    take_hold(item, none)
+    bring_to(item)
+  } else {
+    _ = set_down()
+  }
 }
 
 pub fn stop_carrying() {
-  if @is_carrying { set_down() }
+  if @is_carrying { _ = set_down() }
 }
 
 fn take_hold(item: Item, dragged: Drag?) {
@@ -123,12 +127,13 @@ fn bring_to(wanted: Item) {
 }
 
 pub fn let_go(pointer: Int) {
-  if is_dragged_by(pointer) { set_down() }
+  if is_dragged_by(pointer) { _ = set_down() }
 }
 
-// Makes the game what the page is showing. Call it before anything that judges the shelf.
-pub fn set_down() {
-  held = @hold else return
+// Makes the game what the page is showing. Call it before anything that judges the shelf, and go no
+// further if it returns false, since the tab has then caught up with a game that it wasn't showing.
+pub fn set_down() -> Bool {
+  held = @hold else return true
   @hold = none
   game.place(held.landing)
 }
@@ -147,18 +152,15 @@ pub fn turn(clockwise: Int) {
   for steps in 1..compass.notches {
     wanted = Item { ..item, heading: compass.turned(item.heading, clockwise * steps) }
     if placing.nearest(game.week.fridge, wanted, within: elbow_room) is some(found) {
-      return game.place(found)
+      game.place(found)
+      return
     }
   }
 }
 
 pub fn face_door() {
   if game.is_closing or game.week.is_over() { return }
-  shown = copy @preview
-  set_down()
-
-  // In a tab that slept, setting down catches up with a game that the player hasn't seen.
-  if game.week == shown { game.face_door() }
+  if set_down() { game.face_door() }
 }
 
 pub fn nudge(toward: Heading, stride: Int) {
@@ -173,8 +175,7 @@ pub fn nudge(toward: Heading, stride: Int) {
 }
 
 pub fn take_hint() {
-  if game.is_closing { return }
-  set_down()
+  if game.is_closing or not set_down() { return }
   if hint.suggest(game.week.fridge, game.week.today()) is some(moved) {
     @chosen = moved.food
     game.place(moved)

@@ -26,12 +26,17 @@ pub const commands = [
 ]
 
 var listener = shortcuts.Listener()
+var catch_ups_before = 0
 
 // While nothing is chosen, the arrow keys are left to scroll the page.
 live available =
   commands.filter(command => hand.chosen_status is not none or command.id is :face_door | :undo)
 
 pub fn press(event: KeyEvent) {
+  // A key that's held down stops once the tab has caught up with another's game, even on a button.
+  if not event.repeat { @catch_ups_before = game.catch_ups }
+  if @catch_ups_before != game.catch_ups { return event.prevent_default() }
+
   match @listener.press(event, @available) else return {
     :nudge(toward) => hand.nudge(toward, stride)
     :edge(toward) => hand.nudge(toward, 1)

@@ -1,7 +1,7 @@
 h2 { font-size: 1.6rem; }
 
 .households { display: grid; gap: 0.5rem; margin-block: 1rem; }
-.households button {
+.households :global(button) {
   position: relative;
   display: grid;
   justify-content: start;
@@ -13,6 +13,6 @@ h2 { font-size: 1.6rem; }
   text-align: start;
 }
 
-.households button:hover { border-color: var(--primary); }
+.households :global(button):hover { border-color: var(--primary); }
 strong { font-size: 1.15rem; }
 .best { position: absolute; inset: 0.8rem 1rem auto auto; color: var(--primary); font-weight: 700; }

@@ -1,6 +1,7 @@
 // Starting over, with a choice of how crowded the fridge gets.
 import widgets/dialog
 import ./game
+import ./game_button { GameButton }
 import ./shopping { Household }
 
 pub view NewWeek(on.close) {
@@ -14,13 +15,13 @@ pub view NewWeek(on.close) {
     if not game.week.is_over() { <p class="muted">"Starting a new week ends this one."</p> }
     <div class="households">
       for household in Household.all {
-        <button id={household.name} on.click={start(household)}>
+        <GameButton id={household.name} on.press={start(household)}>
           <strong>{household.title}</strong>
           <span>"{household.blurb} · {household.eaten} due a night"</span>
           if game.best_scores.get(household) is some(best) {
             <span class="best">"Best: {best}"</span>
           }
-        </button>
+        </GameButton>
       }
     </div>
     <button class="ghost" autofocus on.click={on.close()}>"Cancel"</button>

@@ -8,5 +8,5 @@ h2 { font-size: 1.6rem; }
 dl { display: flex; justify-content: space-evenly; width: 100%; }
 dt { color: #6b6247; font-size: 0.8rem; }
 dd { font-size: 1.6rem; font-weight: 700; line-height: 1.2; }
-button { min-height: 2.75rem; }
+.row :global(button) { min-height: 2.75rem; }
 #helped { color: var(--plan); font-weight: 700; }

@@ -1,5 +1,6 @@
 // How the week went.
 import ./game
+import ./game_button { GameButton }
 import ./score
 
 table praise(stars: Int) -> Str {
@@ -32,7 +33,9 @@ pub view Summary(on.new_week) {
       </p>
     }
     <div class="row">
-      <button on.click={game.start(game.week.household, game.week.seed)}>"Replay this week"</button>
+      <GameButton on.press={game.start(game.week.household, game.week.seed)}>
+        "Replay this week"
+      </GameButton>
       <button class="primary" on.click={on.new_week()}>"Play another week"</button>
     </div>
   </div>

@@ -15,9 +15,9 @@ small { color: var(--moonlight); }
 
 /* Hint and "Show me how" share the second row. */
 .buttons { flex: 1 0 auto; display: grid; grid-template-columns: repeat(4, auto); gap: 0.3rem; }
-.buttons button { padding-inline: 0.5rem; white-space: nowrap; }
+.buttons :global(button) { padding-inline: 0.5rem; white-space: nowrap; }
 .buttons .icon { width: auto; }
-.buttons > :nth-child(n + 5) { grid-column: span 2; }
+.buttons > :global(:nth-child(n + 5)) { grid-column: span 2; }
 
 @media (max-width: 34rem) {
   p { flex-basis: 100%; }

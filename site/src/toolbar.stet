@@ -2,6 +2,7 @@
 import icons { Icon }
 import ./coach
 import ./game
+import ./game_button { GameButton }
 import ./hand
 import ./item { Day, Item }
 import ./week { day_names }
@@ -18,32 +19,35 @@ pub view Toolbar(...div) {
       }
     </p>
     <div class="buttons">
-      <button
+      <GameButton
         class="icon"
         aria-label="Turn counterclockwise"
         disabled={hand.chosen_status is none}
-        on.click={hand.turn(-1)}
+        on.press={hand.turn(-1)}
       >
         <Icon name={icons.rotate_ccw}/>
-      </button>
-      <button
+      </GameButton>
+      <GameButton
         class="icon"
         aria-label="Turn clockwise"
         disabled={hand.chosen_status is none}
-        on.click={hand.turn(1)}
+        on.press={hand.turn(1)}
       >
         <Icon name={icons.rotate_cw}/>
-      </button>
-      <button on.click={hand.face_door()}>"Face the door"</button>
-      <button disabled={not game.can_undo} on.click={game.undo_move()}>
+      </GameButton>
+      <GameButton on.press={hand.face_door()}>"Face the door"</GameButton>
+      <GameButton disabled={not game.can_undo} on.press={game.undo_move()}>
         <Icon name={icons.undo_2}/>"Undo"
-      </button>
-      <button disabled={hand.statuses.all(status => status.is_fine())} on.click={hand.take_hint()}>
+      </GameButton>
+      <GameButton
+        disabled={hand.statuses.all(status => status.is_fine())}
+        on.press={hand.take_hint()}
+      >
         <Icon name={icons.lightbulb}/>"Hint"
-      </button>
-      <button id="show-me-how" on.click={coach.show_me_how()}>
+      </GameButton>
+      <GameButton id="show-me-how" on.press={coach.show_me_how()}>
         <Icon name={icons.wand_sparkles}/>"Show me how"
-      </button>
+      </GameButton>
     </div>
   </div>
 }
