@@ -52,3 +52,30 @@ await withStall(backwardMilk, n => n == 1 && sleep(6000), async tab => {
   await expectNoPlan(tab)
   assert.equal(await ask(tab), freePlan)
 })
+
+// Its lanes can't all fit, and no other packing is cheaper.
+const hopeless = [
+  at("lasagna", 74, 290, { due: 0 }),
+  at("curry", 224, 290, { due: 0 }),
+  at("tacos", 374, 290, { due: 0 }),
+  at("chicken", 524, 290, { due: 0 }),
+  at("cake", 300, 60, { due: 0 }),
+]
+
+const connections = {
+  quick: { stall: () => {}, delivers: true },
+  slow: { stall: n => n == 1 && sleep(3000), delivers: true },
+  hung: { stall: () => new Promise(() => {}), delivers: false },
+  broken: { stall: () => Promise.reject(), delivers: false },
+}
+
+// Whatever the connection does, the page speaks of the shelf just when the search could run.
+for (const [name, { stall, delivers }] of Object.entries(connections)) {
+  for (const [items, answer] of [[backwardMilk, freePlan], [hopeless, "I found nothing better."]]) {
+    await withStall(items, stall, async tab => {
+      const said = await ask(tab)
+      assert.equal(said, delivers ? answer : notLoaded, `on a ${name} connection it said: ${said}`)
+      if (said != freePlan) await expectNoPlan(tab)
+    })
+  }
+}
