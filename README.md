@@ -7,7 +7,7 @@ Drag food from the bags to the shelf, and turn it by its yellow knob, the wheel 
 It's written in Stet, whose pages are experimental. It has been tried only in Chromium.
 
     stet run --watch    # serves the page, and needs Node 22.15 or later
-    stet test           # runs the tests, some of which need Chromium
+    stet test --scripts # runs the tests, some of which need Chromium
     stet prove          # proves the claims
     stet release        # writes the site to site/dist
 
@@ -36,6 +36,7 @@ Weeks after the first are dealt at random. Hint is free, and looks only one move
 
 - **A plan** gives every item a place and an angle at which tonight costs nothing. Failing that, it's the cheapest that was found, if that beats the shelf as it stands, and it may leave food in a bag. It never moves an item that could stay put, with the rest unchanged, at no extra cost.
 - **The search** takes five seconds at most, and any change to the game cancels it, as does pressing "Close the door". The same shelf on the same day gets the same plan. The one exception is a device too slow to finish in time, which gets the best plan so far.
+- **"I found nothing better."** is said only if some of the search has run. If the time is up before any has, the page says that the search couldn't be loaded. No plan comes later, and the day isn't helped.
 - **Each item that's away from its place or angle** has a dashed outline there. Food that's dragged, or carried by the keys, to within 15 mm of its outline's center snaps to it if there's room. So does food that's lifted by the keys from that near. Turning and sliding don't snap. "Do it for me" moves everything at once, as one step to undo.
 - **A plan lasts** through moves, hints, "Face the door" and Undo. A second plan takes its place. It ends when it's hidden, the door closes, a week is started or replayed, the page is reloaded, or another tab changes the game.
 - **A day on which a plan was shown is helped,** and a week with such a day sets no best score. Points and stars are the same. Until a week is helped, the player is asked before each search. A new or replayed week starts unhelped, and so does a game that was saved before there were plans.
@@ -118,8 +119,7 @@ Everything else is only tested: which score is kept as the best, where a dropped
 - coach.tests and ghost.tests have the cases of "Show me how", each way to cancel a search or end a plan, and a second tab that plays meanwhile.
 - game.tests presses each of the day's buttons by mouse, finger, Enter and Space, with food in hand, in a tab that missed another's saves. It also has another tab's game arrive in the middle of each press.
 - The other page tests include interrupted drags, a second finger, a door that's closed twice, full storage, and two tabs that play at once.
-
-The five-second limit, and the notice that the search's script couldn't be loaded, have no test, since a page test can't slow or break a worker. Both were tried by hand in Chromium.
+- test/stalled_search.mjs asks for a plan while the search's script is late, hung or missing, and checks the five-second limit there. That a slow device gets the best plan so far was only tried by hand.
 
 ## The code
 

@@ -6,7 +6,6 @@ import ./evening
 import ./game
 import ./game_button { GameButton }
 import ./hand
-import ./plan { Plan }
 import ./score
 import ./search { Search }
 import ./week { Week }
@@ -18,8 +17,9 @@ const patience = 4800ms
 // The game that the latest plan was asked for.
 var asked: Week? = none
 
-// The best plan so far, which is offered if time runs out.
-var best: Plan? = none
+// The search as its latest round left it. Its best plan is offered if time runs out. It's none
+// until a round has run, and before that there's nothing to say of the shelf.
+var searched: Search? = none
 
 // This includes the question about food in the bags, behind which no plan should appear.
 live is_too_late = game.week != @asked or evening.close_door.running
@@ -61,7 +61,7 @@ pub action show_me_how() {
 action think(take week: Week) {
   skip if running
 
-  @best = none
+  @searched = none
   has_worker = await race(
     () => await run_rounds(week),
     () => {
@@ -70,9 +70,9 @@ action think(take week: Week) {
     },
   )
 
-  if @best is some(plan) {
+  if @searched?.best is some(plan) {
     game.show_plan(week, plan)
-  } else if has_worker {
+  } else if has_worker and @searched is not none {
     toasts.show("I found nothing better.")
   } else {
     toasts.show("The search couldn't be loaded. Check your connection, and try again.")
@@ -85,7 +85,7 @@ fn run_rounds(take week: Week) -> Bool {
   while not search.is_done() {
     so_far = copy search
     search = await worker.run(() => so_far.after_round()) else return false
-    @best = search.best
+    @searched = search
   }
 
   true
