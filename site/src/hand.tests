@@ -1,6 +1,6 @@
 import test_tabs { css, open_tab }
-import ./player { drop_at, open_with, pick_up, piece, place_of, point }
-import ./samples { at }
+import ./player { drop_at, open_with, pick_up, piece, place_of, point, travel }
+import ./samples { at, backward_milk }
 
 with test_tabs
 
@@ -180,4 +180,34 @@ test "food that's let go over a full bag stays at the last place that had room" 
   point(tab, 120, 200)
   drop_at(tab, 120, 633)
   expect place_of(tab, :soup) == "120 200 0"
+}
+
+test "Undo puts back held food that has been moved, and nothing else" {
+  set_time_limit(120s)
+  is_dragging = each(false, true)
+  tab = open_with(backward_milk)
+  pick_up(tab, 100, 270)
+  drop_at(tab, 500, 270)
+  if is_dragging {
+    pick_up(tab, 300, 100)
+    point(tab, 340, 100)
+  } else {
+    tab.press_in(piece(:milk), "enter")
+    travel(tab, 40, "left", "right")
+  }
+
+  tab.press("ctrl+z")
+  if is_dragging { drop_at(tab, 380, 100) }
+  expect place_of(tab, :milk) == "300 100 180" and tab.count(css(".carried")) == 0
+  expect place_of(tab, :soup) == "500 270 0"
+  tab.press("ctrl+z")
+  expect place_of(tab, :soup) == "100 270 0"
+}
+
+test "Undo puts back held food even if there's no earlier move" {
+  tab = open_with(backward_milk)
+  tab.press_in(piece(:milk), "enter")
+  travel(tab, 40, "left", "right")
+  tab.press("ctrl+z")
+  expect place_of(tab, :milk) == "300 100 180" and tab.count(css(".carried")) == 0
 }
