@@ -1,5 +1,5 @@
 import test_tabs { css, open_tab }
-import ./player { drop_at, open_with, pick_up, piece, place_of, point, travel }
+import ./player { ask_for_plan, drop_at, open_with, pick_up, piece, place_of, point, travel }
 import ./samples { at, backward_milk }
 
 with test_tabs
@@ -210,4 +210,51 @@ test "Undo puts back held food even if there's no earlier move" {
   travel(tab, 40, "left", "right")
   tab.press("ctrl+z")
   expect place_of(tab, :milk) == "300 100 180" and tab.count(css(".carried")) == 0
+}
+
+// What's been done with the food in hand. It's `overhung` if it was carried past the shelf's edge,
+// and so would land where it started. It's `snapped` if lifting it took it to its outline.
+type Handling = lifted | slid | turned | overhung | snapped | dragged | turned_by_knob
+
+test "one Undo takes back just the latest move, by key or button, whatever is in hand" {
+  set_time_limit(10m)
+  handling = Handling.all[each(0..Handling.all.size)]
+  has_earlier_move = each(true, false)
+  is_by_key = each(true, false)
+  tab = open_with([at(:milk, 300, 306, heading: 12), at(:soup, 100, 270, due: 0)])
+  if handling == :snapped { ask_for_plan(tab) }
+  if has_earlier_move { tab.press_in(piece(:soup), "right") }
+  tab.focus(piece(:milk))
+  match handling {
+    :dragged => pick_up(tab, 300, 306)
+    :turned_by_knob => pick_up(tab, 300, 244)
+    else => tab.press("enter")
+  }
+
+  match handling {
+    :lifted | :snapped => {}
+    :slid => tab.press("left")
+    :turned => tab.press("e")
+    :overhung => tab.press("down")
+    :dragged | :turned_by_knob => point(tab, 400, 306)
+  }
+
+  is_dragging = handling is :dragged | :turned_by_knob
+  expect (place_of(tab, :milk) == "300 306 180") == (handling is :lifted | :overhung)
+  has_latest_move = has_earlier_move or handling != :lifted
+  expect tab.is_enabled("Undo") == has_latest_move
+  if is_by_key or not has_latest_move {
+    tab.press("ctrl+z")
+  } else if is_dragging {
+    tab.press_in("Undo", "enter")
+  } else {
+    tab.click("Undo")
+  }
+
+  if is_dragging { drop_at(tab, 200, 200) }
+  keeps_earlier_move = has_earlier_move and handling != :lifted
+  expect place_of(tab, :milk) == "300 306 180"
+  expect place_of(tab, :soup) == if keeps_earlier_move { "108 270 0" } else { "100 270 0" }
+  expect tab.is_enabled("Undo") == keeps_earlier_move
+  expect tab.count(css(".carried")) == if has_latest_move { 0 } else { 1 }
 }
