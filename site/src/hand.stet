@@ -45,6 +45,15 @@ pub live left_to_move = game.plan?.left_to_move(@preview.fridge) else []
 
 pub live is_carrying = @hold is some(hold) and hold.drag is none
 
+// Where the held food was lifted from, if it has been moved or turned since.
+pub live moved_from = game.week.fridge.items.values().first_where(start => {
+  @hold is some(hold)
+    and hold.wanted.food == start.food
+    and (hold.wanted != start or hold.landing != start)
+})
+
+pub live can_undo = @moved_from is not none or game.can_undo
+
 fn previewed(take week: Week, held: Hold?) -> Week {
   if held?.landing is some(item) { week.move(item.food, item.center, item.heading) }
   week
@@ -139,6 +148,14 @@ pub fn set_down() -> Bool {
 }
 
 pub fn put_back() { @hold = none }
+
+// Held food that has been moved is the latest move. Placing it where it was adds no step, and lets
+// a tab that slept catch up.
+pub fn undo() {
+  start = copy @moved_from else return game.undo_move()
+  put_back()
+  game.place(start)
+}
 
 pub fn turn(clockwise: Int) {
   if @hold is some(hold) {

@@ -43,7 +43,7 @@ pub fn press(event: KeyEvent) {
     :turn(clockwise) => hand.turn(clockwise)
     // A key that's held down would go on to turn the labels that its first press hid.
     :face_door => if not event.repeat { hand.face_door() }
-    :undo => game.undo_move()
+    :undo => hand.undo()
     :let_go => if hand.hold is none { hand.choose(none) } else { hand.put_back() }
   }
 }

@@ -36,7 +36,8 @@ pub view Toolbar(...div) {
         <Icon name={icons.rotate_cw}/>
       </GameButton>
       <GameButton on.press={hand.face_door()}>"Face the door"</GameButton>
-      <GameButton disabled={not game.can_undo} on.press={game.undo_move()}>
+      // Taking the focus would set carried food down before Undo could put it back.
+      <GameButton disabled={not hand.can_undo} on.mousedown={if hand.moved_from is not none { event.prevent_default() }} on.press={hand.undo()}>
         <Icon name={icons.undo_2}/>"Undo"
       </GameButton>
       <GameButton
