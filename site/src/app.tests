@@ -1,5 +1,6 @@
-import test_tabs { css, open_tab, wait }
-import ./player { open_with, piece, sleep_on_it }
+import test_tabs { BoundingBox, BrowserTab, css, open_tab, wait }
+import ./food { Food }
+import ./player { ask_for_plan, open_with, piece, place_of, sleep_on_it }
 import ./samples { at }
 
 with test_tabs
@@ -146,4 +147,56 @@ test "a pile of overdue dinners stays inside its cell, and leaves room for the n
 test "nothing panics under random use" {
   set_time_limit(5m)
   open_with([at(:milk, 300, 200), at(:jam, 100, 640)]).run_random_steps(60)
+}
+
+fn scroll_to_end(tab: BrowserTab) {
+  tab.scroll_by(css("h1"), 0, 5000)
+  wait(500ms)
+}
+
+// These two don't aim at the shelf, since a step would first scroll all of it into view.
+fn touch(tab: BrowserTab, food: Food) {
+  (whole, lid) = (tab.bounding_box(piece(food)), tab.bounding_box(css("#piece-{food.name} .lid")))
+  tab.finger_down(
+    piece(food),
+    lid.x + lid.width / 2.0 - whole.x,
+    lid.y + lid.height / 2.0 - whole.y,
+  )
+}
+
+// Goes to the point of the screen that showed (x, y) when the shelf was in that box.
+fn slide_to(tab: BrowserTab, shelf: BoundingBox, x: F64, y: F64) {
+  (tools, scale) = (tab.bounding_box(css(".tools")), shelf.width / 668.0)
+  tab.finger_move(
+    css(".tools"),
+    shelf.x + (x + 34.0) * scale - tools.x,
+    shelf.y + (y + 34.0) * scale - tools.y,
+  )
+}
+
+test "a window that the game fits has nothing to scroll, and a plan doesn't move the shelf" {
+  set_time_limit(5m)
+  (width, height) = each((1920, 950), (1280, 800), (1366, 650))
+  tab = open_tab("/")
+  tab.resize(width, height)
+  shelf = tab.bounding_box(css("#overhead"))
+  scroll_to_end(tab)
+  expect tab.bounding_box(css("#overhead")) == shelf
+  ask_for_plan(tab)
+  expect tab.bounding_box(css("#overhead")) == shelf
+  tab.click("Hide the plan")
+  expect tab.bounding_box(css("#overhead")) == shelf
+}
+
+test "on a phone that's scrolled to the end, dragged food lands where it was aimed" {
+  set_time_limit(120s)
+  tab = open_tab("/")
+  tab.resize(390, 844)
+  scroll_to_end(tab)
+  shelf = tab.bounding_box(css("#overhead"))
+  touch(tab, :pickles)
+  slide_to(tab, shelf, 520, 280)
+  expect tab.bounding_box(css("#overhead")) == shelf
+  tab.finger_up()
+  expect place_of(tab, :pickles).starts_with("520 280 ")
 }
