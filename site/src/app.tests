@@ -200,3 +200,62 @@ test "on a phone that's scrolled to the end, dragged food lands where it was aim
   tab.finger_up()
   expect place_of(tab, :pickles).starts_with("520 280 ")
 }
+
+const windows = [
+  (2560, 1300),
+  (1440, 900),
+  (1280, 600),
+  (900, 700),
+  (800, 1280),
+  (844, 390),
+  (390, 844),
+  (320, 568),
+]
+
+test "in any window, scrolling stops at the game's end, and a plan leaves the shelf there" {
+  set_time_limit(5m)
+  (width, height) = windows[each(0..windows.size)]
+  tab = open_with(samples.backward_milk, helped: [0])
+  tab.resize(width, height)
+  scroll_to_end(tab)
+  game = tab.bounding_box(css("main"))
+  expect game.y == 0.0 or game.y + game.height > F64(height) - 1.0
+
+  // Giving the focus may scroll to the button, as Tab would.
+  tab.focus("Show me how")
+  shelf = tab.bounding_box(css("#overhead"))
+  tab.press("enter")
+  wait(1s)
+  expect tab.is_visible("Hide the plan") and tab.bounding_box(css("#overhead")) == shelf
+}
+
+// On its way, the milk empties and fills the note's lists, and changes the toolbar's words and the
+// view from the door.
+test "the shelf keeps still all through a drag, however the page is scrolled" {
+  set_time_limit(5m)
+  (width, height, scrolled) = each(
+    (390, 844, 5000),
+    (390, 844, 130),
+    (360, 860, 5000),
+    (800, 1280, 5000),
+    (900, 700, 5000),
+    (1280, 600, 5000),
+  )
+  tab = open_with([
+    at(:milk, 300, 280),
+    at(:butter, 300, 190),
+    at(:pesto, 270, 100),
+    at(:cream, 340, 100),
+    at(:soup, 100, 100, due: 0),
+    at(:bacon, 520, 100, heading: 12),
+  ])
+  tab.resize(width, height)
+  tab.scroll_by(css("h1"), 0, F64(scrolled))
+  wait(500ms)
+  shelf = tab.bounding_box(css("#overhead"))
+  touch(tab, :milk)
+  for (x, y) in [(550.0, 300.0), (100.0, 630.0), (130.0, 290.0), (480.0, 220.0), (300.0, 280.0)] {
+    slide_to(tab, shelf, x, y)
+    expect tab.bounding_box(css("#overhead")) == shelf
+  }
+}
