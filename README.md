@@ -22,6 +22,7 @@ SPEC.md leaves a good deal open. These are the readings that the page keeps.
 - **A week starts at 100 points.** A step of fur costs 2, a missed dinner 5, and food that's lost 10. It takes 50, 80 and 100 points to earn one, two and three stars.
 - **Food that's still held** is set down where it's shown when the door closes, "Face the door" is pressed, a hint or a plan is asked for, or a plan is carried out.
 - **One Undo takes back one move at most.** Held food that has been moved or turned is the latest move, so Undo puts it back and does nothing else. That includes food that snapped to its outline as it was lifted, or is held where it has no room and would land where it started. Food that's only been lifted, or is back just as it was, is no move, and Undo takes back the one before.
+- **The page keeps still.** It scrolls only as far as the game goes, and a plan doesn't move the shelf. During a drag the page keeps its length, so the shelf stays put until you let go.
 - **Tabs share one game.** A tab that slept through another's moves catches up at its next change, and drops that change. Setting food down is such a change. No press changes a game that the tab wasn't showing when the press began, even if the key or the button is held down.
 
 Weeks after the first are dealt at random. Hint is free, and looks only one move ahead.
@@ -113,6 +114,7 @@ Everything else is only tested: which score is kept as the best, where a dropped
 - model.tests compares sight lines and lanes on generated shelves with true circles and boxes. The game may call a miss of 1.2 mm a touch, and a graze of 0.15 mm a miss.
 - perspective.tests checks on generated shelves that the view from the door covers a spot just when the rules call its line blocked, to within a unit of the picture.
 - forecast.tests reads the note, the lanes and the marks on 14 jumbled shelves, two for each day, and on six more in the middle of a drag or a turn. Then it closes the door, and checks that they came true.
+- app.tests scrolls to the end of eleven sizes of window, and watches the shelf through a drag on a scrolled page.
 - hand.tests presses Undo, by key and button, with food held in each of seven ways.
 - keys.tests carries food by keyboard to an exact place and angle on six jumbled shelves.
 - shopping.tests keeps one seed's deal for each household, since a save holds only the seed of the shopping that's to come.

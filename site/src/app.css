@@ -13,6 +13,8 @@ main {
   padding: 0.75rem 1.5rem;
 }
 
+main.dragging { min-height: var(--held-height); max-height: max(var(--held-height), 100dvh); overflow-y: clip; }
+
 header { grid-area: head; display: flex; flex-wrap: wrap; align-items: center; gap: 0.5rem; }
 h1 { flex: 1 1 auto; margin: 0; color: var(--paper); font-size: 1.9rem; }
 h1 span { color: var(--enamel); font-style: italic; font-weight: 400; }
@@ -25,8 +27,9 @@ header button:hover { background: var(--dusk); }
 .front { grid-area: front; justify-self: center; width: min(100%, max(22rem, (100dvh - 31rem) * 2.37)); }
 .tools { grid-area: tools; }
 
-/* It lies on the floor between the lanes and the bags, so the page keeps still when it comes. */
-.plan { grid-area: board; align-self: start; z-index: 1; margin: 70.5% 1% 0; }
+/* It lies on the floor between the lanes and the bags, so the page keeps still when it comes.
+   While it's hidden it's out of the grid, where that margin would be a share of the whole window. */
+.plan:not(.sr-only) { grid-area: board; align-self: start; z-index: 1; margin: 70.5% 1% 0; }
 
 /* In their usual corner, toasts would cover the button that closes the door. */
 .notices { --toasts-inset: 0.5rem auto auto 1rem; }

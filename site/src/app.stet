@@ -6,6 +6,7 @@ import ./coach { PlanStrip }
 import ./doorway { Doorway }
 import ./evening
 import ./game
+import ./hand
 import ./help { Help }
 import ./keys
 import ./new_week { NewWeek }
@@ -28,7 +29,15 @@ view Page() {
   var is_starting_over = false
   var shows_help = false
 
-  <main on.keydown={keys.press(event)}>
+  // The note's length follows a drag. If the page's did too, the browser would scroll it, or add a
+  // scrollbar, and the shelf would move under the pointer.
+  live held_height = hand.hold?.drag?.page_height
+
+  <main
+    class.dragging={@held_height is not none}
+    style.--held-height="{@held_height else 0.0}px"
+    on.keydown={keys.press(event)}
+  >
     <header>
       <h1>"Nothing Lost " <span>"in the Fridge"</span></h1>
       <p id="score">"Score " <strong>{game.points}</strong></p>

@@ -18,7 +18,7 @@ const elbow_room = 45
 const kitchen = Surface { ..shelf, front: left_bag.front }
 
 pub type Grip = body | knob
-pub data Drag { pointer: Int, grip: Grip, pressed_at: Vector, start: Item }
+pub data Drag { pointer: Int, grip: Grip, pressed_at: Vector, start: Item, page_height: F64 }
 
 // The player asks for `wanted`, and `landing` is the closest that the item can get to it. There's
 // no `drag` if it's carried by the keys.
@@ -71,11 +71,11 @@ pub fn choose(food: Food?) {
   if @hold is none { @chosen = food }
 }
 
-pub fn grab(item: Item, grip: Grip, pointer: Int, pressed_at: Vector) {
+pub fn grab(item: Item, grip: Grip, pointer: Int, pressed_at: Vector, page_height: F64) {
   if @is_carrying {
     _ = set_down()
   } else if @hold is none or is_dragged_by(pointer) {
-    take_hold(item, Drag { pointer, grip, pressed_at, start: item })
+    take_hold(item, Drag { pointer, grip, pressed_at, start: item, page_height })
   }
 }
 

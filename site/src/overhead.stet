@@ -25,7 +25,9 @@ fn point_under(event: PointerEvent) -> Vector {
 
 fn press(event: PointerEvent, item: Item, grip: Grip) {
   event.stop_propagation()
-  if event.button == 0 { hand.grab(item, grip, event.id, point_under(event)) }
+  if event.button != 0 { return }
+  whole = page.rect("main") else panic("the page isn't drawn")
+  hand.grab(item, grip, event.id, point_under(event), whole.height)
 }
 
 fn lift(event: KeyEvent, item: Item) {
