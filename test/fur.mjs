@@ -45,6 +45,27 @@ async function compare(tab, { fur, labels = ":not(*)" }) {
   }, pictures)
 }
 
+// Food in each kind of pack, with a radius that holds it at any angle.
+const radii = {
+  pesto: 34, cream: 34, jam: 41, pickles: 41, ketchup: 37, cider: 37, soup: 62,
+  butter: 62, cheese: 62, milk: 58, juice: 58, curry: 88, pie: 93,
+}
+
+function jumble(seed) {
+  const below = n => (seed = seed * 48271 % 2147483647) % n
+  const items = []
+  for (let tries = 0; tries < 300; tries++) {
+    const [food, radius] = Object.entries(radii)[below(Object.keys(radii).length)]
+    const [x, y] = [600, 340].map(side => radius + below(side - 2 * radius))
+    const hasRoom = items.every(it => {
+      return it.food != food && Math.hypot(it.center.x - x, it.center.y - y) > radius + radii[it.food]
+    })
+    if (hasRoom) items.push(at(food, x, y, { heading: (20 + below(9)) % 24, age: below(3) }))
+  }
+
+  return items
+}
+
 await withTab(async tab => {
   await tab.send("Emulation.setDeviceMetricsOverride", {
     width: 1280, height: 800, deviceScaleFactor: 2, mobile: false,
@@ -59,5 +80,30 @@ await withTab(async tab => {
   for (const food of ["milk", "juice"]) {
     assert((await compare(tab, { fur: `${packet(food)} .fur path` })).changed > 20_000)
     assert((await compare(tab, { fur: `${packet(food)} .eye` })).changed > 1000)
+  }
+
+  for (let seed = 1; seed <= 10; seed++) {
+    const items = jumble(seed)
+    await tab.openWith(items)
+    assert.equal((await tab.texts(".packet")).length, items.length)
+    for (const { food } of items.filter(it => it.age > 0)) {
+      const labels = `.packet:not([data-food=${food}])`
+      const { covered } = await compare(tab, { fur: `${packet(food)} .fur`, labels })
+      assert(covered == 0, `on shelf ${seed}, the ${food}'s fur covers ${covered} pixels of labels`)
+    }
+  }
+
+  // Low food that has a label close behind it is still furry, and has all of both eyes.
+  for (const food of ["butter", "pesto"]) {
+    const shown = async (age, part, others) => {
+      await tab.openWith([at(food, 300, 150, { age }), ...others])
+      return (await compare(tab, { fur: `${packet(food)} .fur ${part}` })).changed
+    }
+
+    const cake = [at("cake", 300, 60)]
+    const [oneCoat, twoCoats] = [await shown(1, "path", cake), await shown(2, "path", cake)]
+    assert(oneCoat > 1000 && twoCoats > 1.3 * oneCoat, `${food}: ${oneCoat} and ${twoCoats} of fur`)
+    const [eyes, eyesAlone] = [await shown(2, ".eye", cake), await shown(2, ".eye", [])]
+    assert(eyesAlone > 500 && eyes > 0.98 * eyesAlone, `${food}: ${eyes} of ${eyesAlone} of eyes`)
   }
 })
