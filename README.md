@@ -15,7 +15,8 @@ It's written in Stet, whose pages are experimental. It has been tried only in Ch
 
 SPEC.md leaves a good deal open. These are the readings that the page keeps.
 
-- **A label is seen** if at least three of five lines reach its front from the viewing spot. A line can pass over something low, and doesn't count if it meets the label almost edge on. Fur blocks nothing.
+- **A label is seen** if at least three of five lines reach its front from the viewing spot. A line can pass over something low, and doesn't count if it meets the label almost edge on.
+- **Fur blocks nothing.** In the view from the door, no item's fur or eyes cover any part of another's label that would show without them. Fur is trimmed where it would.
 - **Food that's due is eaten** if it can slide straight toward the door without touching anything, even another dinner. Its label has to be seen too, since food that can't be seen gets forgotten. The door can be closed on a blocked dinner, which is missed and is due again the next night.
 - **Hidden food ages one step a night,** and food in sight doesn't age. Fur never goes away.
 - **Food that's left in a bag** is thrown out overnight, after a warning.
@@ -123,6 +124,7 @@ Everything else is only tested: which score is kept as the best, where a dropped
 - coach.tests and ghost.tests have the cases of "Show me how", each way to cancel a search or end a plan, and a second tab that plays meanwhile.
 - game.tests presses each of the day's buttons by mouse, finger, Enter and Space, with food in hand, in a tab that missed another's saves. It also has another tab's game arrive in the middle of each press.
 - The other page tests include interrupted drags, a second finger, a door that's closed twice, full storage, and two tabs that play at once.
+- test/fur.mjs compares the pixels of the view from the door with and without each item's fur, on ten jumbled shelves, and checks that trimmed fur and eyes still show.
 - test/stalled_search.mjs asks for a plan while the search's script is late, hung or missing, and checks the five-second limit there. That a slow device gets the best plan so far was only tried by hand.
 
 ## The code

@@ -20,8 +20,13 @@ pub view Doorway() {
 
   <svg id="doorway" viewBox="-318 -108 636 268" role="img" aria-label="The shelf from the door">
     <Interior/>
-    for item in @items {
-      <Packet item={item} is_chosen={hand.chosen == item.food} on.click={hand.choose(item.food)}/>
+    for i, item in @items {
+      <Packet
+        item={item}
+        painted_before={@items[..i]}
+        is_chosen={hand.chosen == item.food}
+        on.click={hand.choose(item.food)}
+      />
     }
     if game.is_closing or evening.shows_report { <Doors/> }
   </svg>

@@ -3,6 +3,8 @@ import random
 import ./item { Item }
 import ./shapes { Vector }
 
+pub const eye_size = 8.0
+
 pub view Fur(item: Item, outline: [Vector], face: Vector, scale: F64 = 1.0) {
   if item.age == 0 { return }
 
@@ -15,7 +17,9 @@ pub view Fur(item: Item, outline: [Vector], face: Vector, scale: F64 = 1.0) {
     if item.age > 1 {
       <g transform="translate({face.svg()}) scale({scale})">
         for x in [-9, 9] {
-          <g class="eye"><circle cx={x} r="8"/><circle class="pupil" cx={x} cy="2" r="3.5"/></g>
+          <g class="eye">
+            <circle cx={x} r={eye_size}/><circle class="pupil" cx={x} cy="2" r="3.5"/>
+          </g>
         }
       </g>
     }

@@ -9,3 +9,6 @@ text { fill: var(--ink); font-weight: 700; text-anchor: middle; }
 .glass { fill: #ffffff94; }
 .cap { fill: #1d2b3659; }
 .label { fill: #fffef9; stroke: #1d2b3640; stroke-width: 0.8; }
+
+mask { fill: #fff; }
+.bare { fill: #000; stroke: #000; stroke-width: 0.8; }

@@ -1,14 +1,13 @@
-// One item, from the door. Nothing but fur is drawn outside the shape that the rules give it, so
-// whatever looks covered is covered.
+// One item, from the door. Nothing but fur is drawn outside the shape that the rules give it, and
+// fur keeps off the other labels, so a label that looks covered is covered.
 import ./food { Pack }
-import ./fur { Fur }
+import ./fur { Fur, eye_size }
 import ./item { Item }
 import ./perspective { level, project, wall }
 import ./shapes { Vector, points }
 
-pub view Packet(item: Item, is_chosen: Bool, ...g) {
+pub view Packet(item: Item, painted_before: [Item], is_chosen: Bool, ...g) {
   live height = item.food.pack.height
-  live center = Vector.at(item.center)
   live side = perspective.near_side(item)
   live outline = wall(@side, 0, @height)
   live top = level(shapes.rim(item), @height)
@@ -21,13 +20,39 @@ pub view Packet(item: Item, is_chosen: Bool, ...g) {
     <Trim pack={item.food.pack} side={@side}/>
     <Label item={item}/>
     <Shading item={item} side={@side}/>
-    <Fur
-      item={item}
-      outline={@outline}
-      face={project(@center, @height)}
-      scale={perspective.scale_at(@center) * 1.2}
-    />
+    if item.age > 0 {
+      <Coat item={item} outline={@outline} top={@top} painted_before={painted_before}/>
+    }
   </g>
+}
+
+// The mask paints the shelf again as far as this item, with the other labels in black. Labels that
+// are painted later go over the fur anyway.
+view Coat(item: Item, outline: [Vector], top: [Vector], painted_before: [Item]) {
+  live center = Vector.at(item.center)
+  live scale = perspective.scale_at(@center) * 1.2
+
+  // The eyes sit below the pack's top edge, so that a label behind it doesn't cut them in half.
+  live brow = top.map(corner => corner.y).min() else panic("a top has corners")
+  live middle = project(@center, item.food.pack.height)
+  live face = Vector { ..@middle, y: max(@middle.y, @brow + eye_size * @scale) }
+
+  <mask id="fur-room-{Int(item.food)}">
+    <rect x="-400" y="-200" width="800" height="400"/>
+    for other in painted_before {
+      <Silhouette item={other}/>
+      <polygon class="bare" points={points(label_outline(other))}/>
+    }
+    <Silhouette item={item}/>
+  </mask>
+  <g mask="url(#fur-room-{Int(item.food)})">
+    <Fur item={item} outline={outline} face={@face} scale={@scale}/>
+  </g>
+}
+
+view Silhouette(item: Item) {
+  <polygon points={points(level(shapes.rim(item), item.food.pack.height))}/>
+  <polygon points={points(wall(perspective.near_side(item), 0, item.food.pack.height))}/>
 }
 
 // The bands that make a shape look like a jar with a lid, or a tub with food in it.
@@ -66,17 +91,21 @@ view Shading(item: Item, side: [Vector]) {
   }
 }
 
+fn label_half_height(pack: Pack) -> Int {
+  min(pack.height * 34 / 100, if pack == :jar { 29 } else { 42 })
+}
+
+fn label_outline(item: Item) -> List<Vector> {
+  (middle, half_height) = (item.food.pack.height / 2, label_half_height(item.food.pack))
+  wall(perspective.near_label(item), middle - half_height, middle + half_height)
+}
+
 view Label(item: Item) {
   live strip = perspective.near_label(item)
-  live middle = item.food.pack.height / 2
-  live half_height =
-    min(item.food.pack.height * 34 / 100, if item.food.pack == :jar { 29 } else { 42 })
+  live half_height = label_half_height(item.food.pack)
 
   if @strip.is_empty() { return }
-  <polygon
-    class="label"
-    points={points(wall(@strip, @middle - @half_height, @middle + @half_height))}
-  />
+  <polygon class="label" points={points(label_outline(item))}/>
   <g transform={print_transform(item, @strip)}>
     if item.food.pack is :tub | :block | :bowl {
       <text y="5" font-size={if item.food.pack == :tub { 17 } else { 15 }}>

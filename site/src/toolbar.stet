@@ -37,7 +37,11 @@ pub view Toolbar(...div) {
       </GameButton>
       <GameButton on.press={hand.face_door()}>"Face the door"</GameButton>
       // Taking the focus would set carried food down before Undo could put it back.
-      <GameButton disabled={not hand.can_undo} on.mousedown={if hand.moved_from is not none { event.prevent_default() }} on.press={hand.undo()}>
+      <GameButton
+        disabled={not hand.can_undo}
+        on.mousedown={if hand.moved_from is not none { event.prevent_default() }}
+        on.press={hand.undo()}
+      >
         <Icon name={icons.undo_2}/>"Undo"
       </GameButton>
       <GameButton
