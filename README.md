@@ -21,8 +21,10 @@ SPEC.md leaves a good deal open. These are the readings that the page keeps.
 - **Hidden food ages one step a night,** and food in sight doesn't age. Fur never goes away.
 - **Food that's left in a bag** is thrown out overnight, after a warning.
 - **A week starts at 100 points.** A step of fur costs 2, a missed dinner 5, and food that's lost 10. It takes 50, 80 and 100 points to earn one, two and three stars.
+- **An arrow key hops food that can't slide** to the next free place that way, even a bag. It does so with Shift or without.
 - **Food that's still held** is set down where it's shown when the door closes, "Face the door" is pressed, a hint or a plan is asked for, or a plan is carried out.
 - **One Undo takes back one move at most.** Held food that has been moved or turned is the latest move, so Undo puts it back and does nothing else. That includes food that snapped to its outline as it was lifted, or is held where it has no room and would land where it started. Food that's only been lifted, or is back just as it was, is no move, and Undo takes back the one before.
+- **A save that can't be read** gives the first Monday, without a notice.
 - **The page keeps still.** It scrolls only as far as the game goes, and a plan doesn't move the shelf. During a drag the page keeps its length, so the shelf stays put until you let go.
 - **Tabs share one game.** A tab that slept through another's moves catches up at its next change, and drops that change. Setting food down is such a change. No press changes a game that the tab wasn't showing when the press began, even if the key or the button is held down.
 
@@ -31,13 +33,14 @@ Weeks after the first are dealt at random. Hint is free, and looks only one move
 ### Face the door
 
 - **A press turns the shelved food whose label is out of sight** to face straight at the door, each item on its own center. That's judged once, before anything turns, and whether or not a turn helps. Food that's in sight or in a bag keeps its angle.
-- **A box with no room to turn keeps its angle too,** since food never overlaps or overhangs, and a press never moves a center. Room is judged on the shelf as it ends up, so boxes that make room for each other turn together. If two need the same space, the one that's earlier in the shop's list (food.stet) gets it.
+- **A box with no room to turn keeps its angle too,** since food never overlaps or overhangs, and a press never moves a center. Room is judged on the shelf as it ends up, so boxes that make room for each other turn together. If two need the same space, the one that's earlier in the shop's list (food.stet) gets it. The notice doesn't name a box that was left.
 - **A notice counts the items whose angle changed,** and they're one step to undo. If there are none, it says "Nothing turned." and adds no step. Food that was set down first is a step of its own.
 - **It's free,** marks no day as helped, and snaps nothing to an outline. It needs no item to be chosen, and does nothing while the door is closing or once the week is over. Holding F down is one press.
 
 ### Show me how
 
 - **A plan** gives every item a place and an angle at which tonight costs nothing. Failing that, it's the cheapest that was found, if that beats the shelf as it stands, and it may leave food in a bag. It never moves an item that could stay put, with the rest unchanged, at no extra cost.
+- **Asking again** after "Do it for me" can better a plan that isn't free, since the search then starts from another shelf.
 - **The search** takes five seconds at most, and any change to the game cancels it, as does pressing "Close the door". The same shelf on the same day gets the same plan. The one exception is a device too slow to finish in time, which gets the best plan so far.
 - **"I found nothing better."** is said only if some of the search has run. If the time is up before any has, the page says that the search couldn't be loaded. No plan comes later, and the day isn't helped.
 - **Each item that's away from its place or angle** has a dashed outline there. Food that's dragged, or carried by the keys, to within 15 mm of its outline's center snaps to it if there's room. So does food that's lifted by the keys from that near. Turning and sliding don't snap. "Do it for me" moves everything at once, as one step to undo.
@@ -105,7 +108,7 @@ It isn't proved that a hint or a plan is found when there is one, and either can
 
 ## What's checked as it runs
 
-- A saved game is refused, and a fresh week starts, if its food overlaps or overhangs, or it has more than seven nights. Its past nights are taken on trust.
+- A saved game is refused, as one that can't be read, if its food overlaps or overhangs, or it has more than seven nights. Its past nights are taken on trust.
 - Some arithmetic and indexes keep their guards. The page also panics if the shop runs out of food, or if the front view finds no order to paint in. No test has reached either.
 
 ## What's only tested
