@@ -132,7 +132,7 @@ Everything else is only tested: which score is kept as the best, where a dropped
 
 ## The code
 
-It's all in site/src. The lemmas of shopping and facing are in site/src/proofs, and proofs/found has the proofs that took a long search.
+It's all in site/src, apart from the scripts in test/, which drive the built site in Chromium. The lemmas of shopping and facing are in site/src/proofs, and proofs/found has the proofs that took a long search.
 
 | Part | Files |
 |-|-|

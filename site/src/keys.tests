@@ -86,13 +86,14 @@ test "the keys can take the shopping to any place and angle that has room" {
 
 test "food that the keys are carrying is set down by whatever comes next, except Escape" {
   tab = open_with([at(:milk, 100, 100), at(:jam, 500, 100)])
+  saved = tab.stored(:local, "week")
   tab.focus(piece(:milk))
   tab.key_down("enter")
   tab.key_repeat("enter")
   tab.key_up("enter")
   for _ in 0..10 { tab.press("left") }
   tab.press("right")
-  expect tab.count(css(".carried")) == 1 and tab.is_disabled("Undo")
+  expect tab.count(css(".carried")) == 1 and tab.stored(:local, "week") == saved
   ending = each("tab", "same food", "other food", "door", "escape")
   match ending {
     "same food" => tab.click(piece(:milk))
