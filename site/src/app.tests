@@ -12,6 +12,37 @@ test "Monday starts with a stocked shelf and the day's shopping" {
   expect tab.count(css(".spot")) == 6 * 5
 }
 
+// README.md gives this as its example.
+test "four hints take the first Monday to a free night" {
+  set_time_limit(180s)
+  tab = open_tab("/")
+  expect tab.texts(css("#seen, #forecast"))
+    == ["4 of 8 labels in sight", "Closing now costs 29 points."]
+  expect tab.texts(css(".words")) == [
+    "Lasagna hidden behind the mayo, and blocked by the mayo and lemonade",
+    "Pudding slides straight out",
+    "Bacon turned away",
+    "Dumplings still in the bag",
+    "Pickles still in the bag",
+  ]
+  for (food, place, toolbar, note) in [
+    (Food.lasagna, "528 292 0", "Lasagna: slides straight out", "Closing now costs 22 points."),
+    (Food.dumplings, "200 48 0", "Dumplings: in sight", "Closing now costs 12 points."),
+    (Food.pickles, "561 39 0", "Pickles: in sight", "Closing now costs 2 points."),
+    (Food.bacon, "400 80 0", "Bacon: in sight", "All set for the night."),
+  ] {
+    tab.click("Hint")
+    expect place_of(tab, food) == place
+    expect tab.texts(css("#chosen strong, #forecast")) == [toolbar, note]
+  }
+
+  sleep_on_it(tab)
+  expect tab.texts(css("dialog h2, .news p"))
+    == ["Nothing lost", "Lasagna: slid out for dinner.", "Pudding: slid out for dinner."]
+  tab.click("Open the door on Tuesday")
+  expect tab.texts(css("#score, .note h2")) == ["Score 100", "Tuesday"]
+}
+
 test "the calendar marks today, lists its dinner, and keeps each night's cost" {
   set_time_limit(180s)
   tab = open_tab("/")

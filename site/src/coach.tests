@@ -1,5 +1,6 @@
 import json
 import test_tabs { BrowserTab, css, open_tab, wait }
+import ./food { Food }
 import ./player { ask_for_plan, open_with, pick_up, piece, place_of, point, sleep_on_it }
 import ./samples { at, backward_milk, six_dinners }
 
@@ -22,6 +23,20 @@ test "a plan moves nothing until it's carried out, and one Undo takes that back"
   expect forecast(tab) == "Closing now costs 2 points." and tab.is_disabled("Undo")
   expect strip(tab) == "1 item left to move. Tonight will then cost 0 points."
   expect tab.name_of(css(".helped")) == "Helped on Monday"
+}
+
+test "the first Monday always gets the same plan" {
+  set_time_limit(120s)
+  tab = open_tab("/")
+  staying = [Food.mayo, Food.pudding, Food.lemonade]
+  before = staying.map(food => place_of(tab, food))
+  ask_for_plan(tab)
+  expect strip(tab) == "5 items left to move. Tonight will then cost 0 points."
+  tab.click("Do it for me")
+  expect place_of(tab, :lasagna) == "213 256 0" and place_of(tab, :bacon) == "88 310 0"
+  expect place_of(tab, :milk) == "435 60 0" and place_of(tab, :dumplings) == "507 155 0"
+  expect place_of(tab, :pickles) == "529 301 30"
+  expect staying.map(food => place_of(tab, food)) == before
 }
 
 test "a shelf that costs nothing gets no question and no mark" {

@@ -1,6 +1,6 @@
 import test_tabs { css, open_tab, wait }
-import ./player { open_with, pick_up, piece, place_of, point, sleep_on_it }
-import ./samples { at }
+import ./player { drop_at, open_with, pick_up, piece, place_of, point, sleep_on_it }
+import ./samples { at, backward_milk }
 
 with test_tabs
 
@@ -72,6 +72,24 @@ test "closing the door twice passes one night, and nothing can be moved or undon
   wait(5s)
   tab.click("Open the door on Tuesday")
   expect place_of(tab, :milk) == "300 200 15" and tab.is_disabled("Undo")
+}
+
+test "no hint, plan, drag or key does anything while the door is closing" {
+  tab = open_with(backward_milk)
+  tab.click("Close the door")
+  tab.click("Hint")
+  tab.click("Show me how")
+  pick_up(tab, 300, 100)
+  point(tab, 500, 100)
+  expect place_of(tab, :milk) == "300 100 180"
+  drop_at(tab, 500, 100)
+  tab.press_in(piece(:milk), "right")
+  expect place_of(tab, :milk) == "300 100 180" and tab.texts(css("#plan")) == [""]
+  expect tab.count(css(".closing")) == 1 and tab.count(css(".toast, dialog, .outline")) == 0
+  wait(2s)
+  tab.click("Open the door on Tuesday")
+  expect tab.texts(css("#score, .note h2")) == ["Score 98", "Tuesday"]
+  expect place_of(tab, :milk) == "300 100 180" and tab.count(css(".helped")) == 0
 }
 
 test "closing the door with food in hand keeps the note's promise" {

@@ -186,6 +186,23 @@ test "no button changes a game that arrives while it's being pressed" {
   expect tab.stored(:local, "week") == newer and not tab.is_visible("Show me a plan")
 }
 
+test "in a tab that slept, Undo puts carried food back and catches up, but Escape only puts it back" {
+  key = each("ctrl+z", "escape")
+  tab = open_with(backward_milk)
+  tab.press_in(piece(:milk), "enter")
+  for _ in 0..5 { tab.press("right") }
+  tab.store(:local, "week", risky_wednesday(), is_heard: false)
+  tab.press(key)
+  expect tab.count(css(".carried")) == 0 and tab.is_disabled("Undo")
+  if key == "escape" {
+    expect place_of(tab, :milk) == "300 100 180" and tab.texts(css("h2")) == ["Monday"]
+    expect tab.count(css(".toast")) == 0 and tab.stored(:local, "week") == risky_wednesday()
+  } else {
+    expect tab.has_text(css(".toast"), "The game has moved on")
+    expect_only_to_catch_up(tab)
+  }
+}
+
 test "a key that's held down in a tab that slept doesn't go on to change the newer game" {
   set_time_limit(5m)
   (target, key) = each(

@@ -67,6 +67,16 @@ test "the keys can move food by a millimeter, as a drag can" {
   expect place_of(tab, :milk) == "345 200 0" and tab.name_of(piece(:butter)) == "Butter, in sight"
 }
 
+test "even with Shift, an arrow hops food from the shelf's edge into a bag" {
+  tab = open_with([at(:soup, 100, 280, due: 0)])
+  tab.press_in(piece(:soup), "shift+down")
+  expect place_of(tab, :soup) == "100 600 0"
+  expect tab.texts(css("#forecast")) == ["Closing now costs 15 points."]
+  tab.click("Undo")
+  expect place_of(tab, :soup) == "100 280 0"
+  expect tab.texts(css("#forecast")) == ["All set for the night."]
+}
+
 test "the keys can take the shopping to any place and angle that has room" {
   set_time_limit(5m)
   var others = jumble(u32(each(0..6)), 20).items.values()
