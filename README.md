@@ -140,7 +140,7 @@ It's all in site/src, apart from the scripts in test/, which drive the built sit
 | The rules | food, item, label, fridge, sight, lane, night, shopping, week, score |
 | Help for the player | placing, facing, survey, hint |
 | Finding a plan | sketch, annealing, search, plan |
-| State and input | game, game_button, hand, keys, coach |
+| State and input | game, pressing, hand, keys, coach |
 | The picture from above | shapes, overhead, scenery, piece, fur, ghost |
 | The picture from the door | perspective, doorway, packet |
 | The rest of the page | app, toolbar, calendar, checklist, evening, summary, new_week, help |

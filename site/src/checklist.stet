@@ -2,8 +2,8 @@
 import icons { Icon }
 import ./evening
 import ./game
-import ./game_button { GameButton }
 import ./hand
+import ./pressing { GameButton }
 import ./score
 import ./survey { Status }
 import ./week { day_names }

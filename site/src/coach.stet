@@ -4,8 +4,8 @@ import widgets/dialog
 import widgets/toasts
 import ./evening
 import ./game
-import ./game_button { GameButton }
 import ./hand
+import ./pressing { GameButton }
 import ./score
 import ./search { Search }
 import ./week { Week }
@@ -36,8 +36,8 @@ task cancel_stale_search {
 pub action show_me_how() {
   skip if running
 
-  if think.running or game.is_closing { return }
-  if not hand.set_down() or game.week.is_over() { return }
+  // Setting food down would cancel a search that's under way, so that's asked first.
+  if think.running or not pressing.settle_shelf() { return }
   if score.at_stake(game.week.fridge, game.week.today()) == 0 {
     toasts.show("Nothing needs moving.")
     return
@@ -92,7 +92,7 @@ fn run_rounds(take week: Week) -> Bool {
 }
 
 fn do_it_for_me() {
-  if hand.set_down() { game.follow_plan() }
+  if pressing.settle_shelf() { game.follow_plan() }
 }
 
 fn hide_plan() {

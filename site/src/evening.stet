@@ -5,6 +5,7 @@ import ./game
 import ./hand
 import ./item { walking_age }
 import ./night { Outcome }
+import ./pressing
 import ./score
 import ./survey
 import ./week { day_names }
@@ -21,7 +22,7 @@ task drop_stale_report {
 pub action close_door() {
   skip if running
 
-  if not hand.set_down() { return }
+  if not pressing.settle_shelf() { return }
   evening = copy game.week
   left_out = evening.fridge.bagged().map(item => item.food)
   if not left_out.is_empty() {

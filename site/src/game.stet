@@ -12,7 +12,7 @@ import ./week { Week }
 // Everyone starts with the same week, whose shelf shows each kind of trouble.
 const first_seed = 278
 
-// Nothing can be moved while the door is swinging shut.
+// Whether the door is swinging shut.
 pub var is_closing = false
 
 // Only the shelf goes back, so Undo can't take back that a day was helped.
@@ -25,7 +25,7 @@ tested claim if @plan is some(shown) {
   shown.today == @week.today() and @week.helped.has(shown.today)
 }
 
-// How often this tab has taken in another's game. A press during which this changes does no more.
+// How often this tab has taken in another's game.
 pub var catch_ups = 0
 
 live saved = storage.slot("week", Week(:roommates, first_seed), on.outside_change: catch_up())
@@ -34,7 +34,10 @@ live saved_scores = storage.slot("best", Map<Household, Int>())
 pub live week = @saved.value
 pub live points = score.after(@week.nights)
 pub live best_scores = @saved_scores.value
-pub live can_undo = @history.can_undo() and not @is_closing
+
+// The moves below leave it to their callers to ask this, as pressing.stet explains.
+pub live can_move = not @is_closing and not @week.is_over()
+pub live can_undo = @can_move and @history.can_undo()
 
 // Neither the steps to undo nor the plan fit a game that has moved on.
 fn forget_day() {
@@ -69,9 +72,11 @@ pub fn start(household: Household, seed: u32) {
   _ = save(@week, Week(household, seed))
 }
 
-// Returns false if the door is closing, or the tab had to catch up instead.
+// For a press that has no change to save, but on which a tab that slept should still catch up.
+pub fn catch_up_if_behind() { _ = save(@week, @week) }
+
+// Returns false if the tab had to catch up instead.
 pub fn place(item: Item) -> ignorable Bool {
-  if @is_closing { return false }
   var next = copy @week
   next.move(item.food, item.center, item.heading)
   save_step(next)

@@ -7,6 +7,7 @@ import ./game
 import ./hint
 import ./item { Item, Surface, left_bag, shelf }
 import ./placing
+import ./pressing
 import ./shapes { Vector }
 import ./survey
 import ./week { Week }
@@ -45,24 +46,22 @@ pub live left_to_move = game.plan?.left_to_move(@preview.fridge) else []
 
 pub live is_carrying = @hold is some(hold) and hold.drag is none
 
-// Where the held food was lifted from, if it has been moved or turned since.
-pub live moved_from = game.week.fridge.items.values().first_where(start => {
-  @hold is some(hold)
-    and hold.wanted.food == start.food
-    and (hold.wanted != start or hold.landing != start)
-})
+// Whether there's held food that has been moved or turned since it was lifted.
+pub live has_moved = @hold is some(hold)
+  and game.week.fridge.items.get(hold.wanted.food) is some(start)
+  and (hold.wanted != start or hold.landing != start)
 
-pub live can_undo = @moved_from is not none or game.can_undo
+pub live can_undo = @has_moved or game.can_undo
 
 fn previewed(take week: Week, held: Hold?) -> Week {
   if held?.landing is some(item) { week.move(item.food, item.center, item.heading) }
   week
 }
 
-// Undo, or another tab, can change the game under the player's hand. A plan that arrives only marks
-// the day, and doesn't disturb it.
+// Undo, or another tab, can change the game under the player's hand, and nothing is held while the
+// door is closing. A plan that arrives only marks the day, and doesn't disturb it.
 task drop_stale_hold {
-  restart on game.week.fridge, game.week.nights
+  restart on game.week.fridge, game.week.nights, game.is_closing
 
   @hold = none
 }
@@ -73,7 +72,7 @@ pub fn choose(food: Food?) {
 
 pub fn grab(item: Item, grip: Grip, pointer: Int, pressed_at: Vector, page_height: F64) {
   if @is_carrying {
-    _ = set_down()
+    set_down()
   } else if @hold is none or is_dragged_by(pointer) {
     take_hold(item, Drag { pointer, grip, pressed_at, start: item, page_height })
   }
@@ -84,16 +83,16 @@ pub fn carry_or_set_down(item: Item) {
     take_hold(item, none)
     bring_to(item)
   } else {
-    _ = set_down()
+    set_down()
   }
 }
 
 pub fn stop_carrying() {
-  if @is_carrying { _ = set_down() }
+  if @is_carrying { set_down() }
 }
 
 fn take_hold(item: Item, dragged: Drag?) {
-  if game.is_closing or game.week.is_over() { return }
+  if not game.can_move { return }
   @chosen = item.food
   @hold = Hold { drag: dragged, wanted: item, landing: item }
 }
@@ -136,12 +135,11 @@ fn bring_to(wanted: Item) {
 }
 
 pub fn let_go(pointer: Int) {
-  if is_dragged_by(pointer) { _ = set_down() }
+  if is_dragged_by(pointer) { set_down() }
 }
 
-// Makes the game what the page is showing. Call it before anything that judges the shelf, and go no
-// further if it returns false, since the tab has then caught up with a game that it wasn't showing.
-pub fn set_down() -> Bool {
+// Returns false if the tab had to catch up instead.
+pub fn set_down() -> ignorable Bool {
   held = @hold else return true
   @hold = none
   game.place(held.landing)
@@ -149,15 +147,15 @@ pub fn set_down() -> Bool {
 
 pub fn put_back() { @hold = none }
 
-// Held food that has been moved is the latest move. Placing it where it was adds no step, and lets
-// a tab that slept catch up.
+// Held food that has been moved is the latest move.
 pub fn undo() {
-  start = copy @moved_from else return game.undo_move()
+  if not @has_moved { return game.undo_move() }
   put_back()
-  game.place(start)
+  game.catch_up_if_behind()
 }
 
 pub fn turn(clockwise: Int) {
+  if not game.can_move { return }
   if @hold is some(hold) {
     from = if hold.is_snapped { hold.landing } else { hold.wanted }
     return reach_for(Item { ..from, heading: compass.turned(from.heading, clockwise) })
@@ -176,11 +174,11 @@ pub fn turn(clockwise: Int) {
 }
 
 pub fn face_door() {
-  if game.is_closing or game.week.is_over() { return }
-  if set_down() { game.face_door() }
+  if pressing.settle_shelf() { game.face_door() }
 }
 
 pub fn nudge(toward: Heading, stride: Int) {
+  if not game.can_move { return }
   if @hold is some(hold) {
     moved = Item { ..hold.wanted, center: hold.wanted.center.stepped(toward, stride) }
     if @is_carrying { bring_to(placing.pulled_onto(kitchen, moved)) }
@@ -192,7 +190,7 @@ pub fn nudge(toward: Heading, stride: Int) {
 }
 
 pub fn take_hint() {
-  if game.is_closing or not set_down() { return }
+  if not pressing.settle_shelf() { return }
   if hint.suggest(game.week.fridge, game.week.today()) is some(moved) {
     @chosen = moved.food
     game.place(moved)

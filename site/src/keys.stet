@@ -1,8 +1,8 @@
 // Playing by keyboard. Tab chooses an item, and most of these keys act on it.
 import widgets/shortcuts { Command }
 import ./compass { Heading }
-import ./game
 import ./hand
+import ./pressing
 
 pub type Action = nudge(Heading) | edge(Heading) | turn(Int) | face_door | undo | let_go
 
@@ -26,16 +26,14 @@ pub const commands = [
 ]
 
 var listener = shortcuts.Listener()
-var catch_ups_before = 0
 
 // While nothing is chosen, the arrow keys are left to scroll the page.
 live available =
   commands.filter(command => hand.chosen_status is not none or command.id is :face_door | :undo)
 
 pub fn press(event: KeyEvent) {
-  // A key that's held down stops once the tab has caught up with another's game, even on a button.
-  if not event.repeat { @catch_ups_before = game.catch_ups }
-  if @catch_ups_before != game.catch_ups { return event.prevent_default() }
+  // This also stops Enter from clicking a button again as it repeats.
+  if not pressing.key_may_go_on(event) { return event.prevent_default() }
 
   match @listener.press(event, @available) else return {
     :nudge(toward) => hand.nudge(toward, stride)

@@ -1,7 +1,7 @@
 // Starting over, with a choice of how crowded the fridge gets.
 import widgets/dialog
 import ./game
-import ./game_button { GameButton }
+import ./pressing { GameButton }
 import ./shopping { Household }
 
 pub view NewWeek(on.close) {

@@ -1,6 +1,6 @@
 // How the week went.
 import ./game
-import ./game_button { GameButton }
+import ./pressing { GameButton }
 import ./score
 
 table praise(stars: Int) -> Str {

@@ -2,9 +2,9 @@
 import icons { Icon }
 import ./coach
 import ./game
-import ./game_button { GameButton }
 import ./hand
 import ./item { Day, Item }
+import ./pressing { GameButton }
 import ./week { day_names }
 
 pub view Toolbar(...div) {
@@ -39,7 +39,7 @@ pub view Toolbar(...div) {
       // Taking the focus would set carried food down before Undo could put it back.
       <GameButton
         disabled={not hand.can_undo}
-        on.mousedown={if hand.moved_from is not none { event.prevent_default() }}
+        on.mousedown={if hand.has_moved { event.prevent_default() }}
         on.press={hand.undo()}
       >
         <Icon name={icons.undo_2}/>"Undo"
