@@ -119,7 +119,7 @@ Everything else is only tested: which score is kept as the best, where a dropped
 - perspective.tests checks on generated shelves that the view from the door covers a spot just when the rules call its line blocked, to within a unit of the picture.
 - forecast.tests reads the note, the lanes and the marks on 14 jumbled shelves, two for each day, and on six more in the middle of a drag or a turn. Then it closes the door, and checks that they came true.
 - app.tests scrolls to the end of eleven sizes of window, and watches the shelf through a drag on a scrolled page.
-- hand.tests presses Undo, by key and button, with food held in each of seven ways.
+- moves.tests presses Undo, by key and button, with food held in each of seven ways.
 - keys.tests carries food by keyboard to an exact place and angle on six jumbled shelves.
 - shopping.tests keeps one seed's deal for each household, since a save holds only the seed of the shopping that's to come.
 - sketch.tests compares the search's quick arithmetic with the rules, on generated shelves. search.tests plays the first week and six of each household by plans alone.
@@ -140,7 +140,7 @@ It's all in site/src, apart from the scripts in test/, which drive the built sit
 | The rules | food, item, label, fridge, sight, lane, night, shopping, week, score |
 | Help for the player | placing, facing, survey, hint |
 | Finding a plan | sketch, annealing, search, plan |
-| State and input | game, pressing, hand, keys, coach |
+| State and input | game, pressing, hand, preview, moves, keys, coach |
 | The picture from above | shapes, overhead, scenery, piece, fur, ghost |
 | The picture from the door | perspective, doorway, packet |
 | The rest of the page | app, toolbar, calendar, checklist, evening, summary, new_week, help |

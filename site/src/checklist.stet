@@ -4,24 +4,25 @@ import ./evening
 import ./game
 import ./hand
 import ./pressing { GameButton }
+import ./preview
 import ./score
 import ./survey { Status }
 import ./week { day_names }
 
 pub view Checklist() {
-  live seen = hand.statuses.count(status => status.is_seen)
-  live others = hand.statuses.filter(status => not status.is_due and not status.is_seen)
-  live at_stake = score.at_stake(hand.preview.fridge, game.week.today())
+  live seen = preview.statuses.count(status => status.is_seen)
+  live others = preview.statuses.filter(status => not status.is_due and not status.is_seen)
+  live at_stake = score.at_stake(preview.week.fridge, game.week.today())
 
   <header>
     <h2>{day_names[game.week.today()]}</h2>
-    <p id="seen">"{@seen} of {hand.statuses.size.with_noun("label", "labels")} in sight"</p>
+    <p id="seen">"{@seen} of {preview.statuses.size.with_noun("label", "labels")} in sight"</p>
   </header>
   <div class="lists">
     <div id="tonight">
       <h3>"Due tonight"</h3>
       <Entries
-        statuses={hand.statuses.filter(status => status.is_due)}
+        statuses={preview.statuses.filter(status => status.is_due)}
         if_empty="Nothing. It's toast tonight."
       />
     </div>

@@ -4,8 +4,8 @@ import widgets/dialog
 import widgets/toasts
 import ./evening
 import ./game
-import ./hand
 import ./pressing { GameButton }
+import ./preview
 import ./score
 import ./search { Search }
 import ./week { Week }
@@ -110,13 +110,13 @@ pub view PlanStrip(...div) {
         "Thinking…"
       } else if game.plan is some(plan) {
         <span>
-          <strong>"{hand.left_to_move.size.with_noun("item", "items")} left to move. "</strong>
+          <strong>"{preview.left_to_move.size.with_noun("item", "items")} left to move. "</strong>
           "Tonight will then cost {plan.cost} points."
         </span>
       }
     </p>
     if game.plan is not none {
-      <GameButton disabled={hand.left_to_move.is_empty()} on.press={do_it_for_me()}>
+      <GameButton disabled={preview.left_to_move.is_empty()} on.press={do_it_for_me()}>
         "Do it for me"
       </GameButton>
       <button on.click={hide_plan()}>"Hide the plan"</button>

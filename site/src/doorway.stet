@@ -5,6 +5,7 @@ import ./hand
 import ./item { shelf }
 import ./packet { Packet }
 import ./perspective { level, wall }
+import ./preview
 import ./shapes { Vector, points }
 
 const ceiling = 225
@@ -16,7 +17,7 @@ const corners = [back_left, back_right, front_right, front_left]
 
 pub view Doorway() {
   live items =
-    perspective.back_to_front(hand.statuses.map(it => it.item).filter(it => it.is_shelved()))
+    perspective.back_to_front(preview.statuses.map(it => it.item).filter(it => it.is_shelved()))
 
   <svg id="doorway" viewBox="-318 -108 636 268" role="img" aria-label="The shelf from the door">
     <Interior/>

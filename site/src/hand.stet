@@ -1,16 +1,11 @@
 // What the player has chosen, or is holding. A drag changes the game only when it's let go, so one
 // that's interrupted leaves nothing behind.
-import widgets/toasts
 import ./compass { Heading, degrees_per_notch }
 import ./food { Food }
 import ./game
-import ./hint
 import ./item { Item, Surface, left_bag, shelf }
 import ./placing
-import ./pressing
 import ./shapes { Vector }
-import ./survey
-import ./week { Week }
 
 // How far an item may shuffle aside to make room for a turn, in millimeters.
 const elbow_room = 45
@@ -28,35 +23,12 @@ pub data Hold { drag: Drag?, wanted: Item, landing: Item, is_snapped: Bool = fal
 pub var chosen: Food? = none
 pub var hold: Hold? = none
 
-// The game as it would be if the player let go now.
-pub live preview = previewed(game.week, @hold)
-
-// Once the week is over, nothing is due and nothing can be handled.
-pub live statuses = if @preview.is_over() {
-  survey.final_statuses(@preview.fridge)
-} else {
-  survey.statuses(@preview.fridge, @preview.today())
-}
-
-pub live chosen_status =
-  @statuses.first_where(status => status.item.food == @chosen and not @preview.is_over())
-
-// The planned places of the food that isn't shown there.
-pub live left_to_move = game.plan?.left_to_move(@preview.fridge) else []
-
 pub live is_carrying = @hold is some(hold) and hold.drag is none
 
 // Whether there's held food that has been moved or turned since it was lifted.
 pub live has_moved = @hold is some(hold)
   and game.week.fridge.items.get(hold.wanted.food) is some(start)
   and (hold.wanted != start or hold.landing != start)
-
-pub live can_undo = @has_moved or game.can_undo
-
-fn previewed(take week: Week, held: Hold?) -> Week {
-  if held?.landing is some(item) { week.move(item.food, item.center, item.heading) }
-  week
-}
 
 // Undo, or another tab, can change the game under the player's hand, and nothing is held while the
 // door is closing. A plan that arrives only marks the day, and doesn't disturb it.
@@ -69,6 +41,8 @@ task drop_stale_hold {
 pub fn choose(food: Food?) {
   if @hold is none { @chosen = food }
 }
+
+fn chosen_item() -> Item? { game.week.fridge.items.get(try @chosen) }
 
 pub fn grab(item: Item, grip: Grip, pointer: Int, pressed_at: Vector, page_height: F64) {
   if @is_carrying {
@@ -147,13 +121,6 @@ pub fn set_down() -> ignorable Bool {
 
 pub fn put_back() { @hold = none }
 
-// Held food that has been moved is the latest move.
-pub fn undo() {
-  if not @has_moved { return game.undo_move() }
-  put_back()
-  game.catch_up_if_behind()
-}
-
 pub fn turn(clockwise: Int) {
   if not game.can_move { return }
   if @hold is some(hold) {
@@ -161,7 +128,7 @@ pub fn turn(clockwise: Int) {
     return reach_for(Item { ..from, heading: compass.turned(from.heading, clockwise) })
   }
 
-  item = @chosen_status?.item else return
+  item = chosen_item() else return
 
   // A box in a tight spot skips the angles at which it doesn't fit.
   for steps in 1..compass.notches {
@@ -173,10 +140,6 @@ pub fn turn(clockwise: Int) {
   }
 }
 
-pub fn face_door() {
-  if pressing.settle_shelf() { game.face_door() }
-}
-
 pub fn nudge(toward: Heading, stride: Int) {
   if not game.can_move { return }
   if @hold is some(hold) {
@@ -185,16 +148,6 @@ pub fn nudge(toward: Heading, stride: Int) {
     return
   }
 
-  item = @chosen_status?.item else return
+  item = chosen_item() else return
   game.place(placing.nudged(game.week.fridge, item, toward, stride) else return)
-}
-
-pub fn take_hint() {
-  if not pressing.settle_shelf() { return }
-  if hint.suggest(game.week.fridge, game.week.today()) is some(moved) {
-    @chosen = moved.food
-    game.place(moved)
-  } else {
-    toasts.show("I'm stumped. Try \"Show me how\", which repacks the whole shelf.")
-  }
 }

@@ -2,7 +2,9 @@
 import widgets/shortcuts { Command }
 import ./compass { Heading }
 import ./hand
+import ./moves
 import ./pressing
+import ./preview
 
 pub type Action = nudge(Heading) | edge(Heading) | turn(Int) | face_door | undo | let_go
 
@@ -29,7 +31,7 @@ var listener = shortcuts.Listener()
 
 // While nothing is chosen, the arrow keys are left to scroll the page.
 live available =
-  commands.filter(command => hand.chosen_status is not none or command.id is :face_door | :undo)
+  commands.filter(command => preview.chosen_status is not none or command.id is :face_door | :undo)
 
 pub fn press(event: KeyEvent) {
   // This also stops Enter from clicking a button again as it repeats.
@@ -40,8 +42,8 @@ pub fn press(event: KeyEvent) {
     :edge(toward) => hand.nudge(toward, 1)
     :turn(clockwise) => hand.turn(clockwise)
     // A key that's held down would go on to turn the labels that its first press hid.
-    :face_door => if not event.repeat { hand.face_door() }
-    :undo => hand.undo()
+    :face_door => if not event.repeat { moves.face_door() }
+    :undo => moves.undo()
     :let_go => if hand.hold is none { hand.choose(none) } else { hand.put_back() }
   }
 }

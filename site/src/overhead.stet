@@ -6,6 +6,7 @@ import ./ghost { Ghosts }
 import ./hand { Grip }
 import ./item { Item, Surface, left_bag, right_bag, shelf }
 import ./piece { Piece }
+import ./preview
 import ./scenery { Bag, Cabinet, Onlooker }
 import ./shapes { Vector, eye, points }
 import ./sight { Line }
@@ -40,7 +41,7 @@ pub view Overhead() {
 
   // Over anything but the chosen item, the wheel is left to scroll the page.
   fn roll(event: PointerEvent, item: Item) {
-    if hand.chosen_status?.item.food != item.food { return }
+    if preview.chosen_status?.item.food != item.food { return }
     event.prevent_default()
     @rolled += event.dy
     if @rolled.abs() < wheel_notch { return }
@@ -48,7 +49,7 @@ pub view Overhead() {
     @rolled = 0.0
   }
 
-  live shelved = hand.statuses.filter(status => status.item.is_shelved())
+  live shelved = preview.statuses.filter(status => status.item.is_shelved())
 
   <svg
     id="overhead"
@@ -72,7 +73,7 @@ pub view Overhead() {
     for status in @shelved key status.item.food {
       if status.is_due { <Lane status={status}/> }
     }
-    for status in hand.statuses key status.item.food {
+    for status in preview.statuses key status.item.food {
       <Piece
         status={status}
         is_chosen={hand.chosen == status.item.food}
@@ -97,7 +98,7 @@ pub view Overhead() {
       </g>
     }
     <Onlooker/>
-    <Ghosts places={hand.left_to_move} chosen={hand.chosen}/>
+    <Ghosts places={preview.left_to_move} chosen={hand.chosen}/>
     if hand.hold is some(hold)
         and (hand.is_carrying or hold.wanted.center.squared_distance(hold.landing.center) > 400) {
       <polygon
@@ -106,7 +107,7 @@ pub view Overhead() {
         fill={hold.wanted.food.color}
       />
     }
-    if hand.chosen_status is some(status) { <Knob item={status.item}/> }
+    if preview.chosen_status is some(status) { <Knob item={status.item}/> }
   </svg>
 }
 

@@ -4,13 +4,15 @@ import ./coach
 import ./game
 import ./hand
 import ./item { Day, Item }
+import ./moves
 import ./pressing { GameButton }
+import ./preview
 import ./week { day_names }
 
 pub view Toolbar(...div) {
   <div class="toolbar" ...>
     <p role="status" id="chosen">
-      if hand.chosen_status is some(status) {
+      if preview.chosen_status is some(status) {
         <strong>"{status.item.food.title}: {status.verdict()}"</strong>
         <small>{details(status.item, game.week.today())}</small>
       } else {
@@ -22,7 +24,7 @@ pub view Toolbar(...div) {
       <GameButton
         class="icon"
         aria-label="Turn counterclockwise"
-        disabled={hand.chosen_status is none}
+        disabled={preview.chosen_status is none}
         on.press={hand.turn(-1)}
       >
         <Icon name={icons.rotate_ccw}/>
@@ -30,23 +32,23 @@ pub view Toolbar(...div) {
       <GameButton
         class="icon"
         aria-label="Turn clockwise"
-        disabled={hand.chosen_status is none}
+        disabled={preview.chosen_status is none}
         on.press={hand.turn(1)}
       >
         <Icon name={icons.rotate_cw}/>
       </GameButton>
-      <GameButton on.press={hand.face_door()}>"Face the door"</GameButton>
+      <GameButton on.press={moves.face_door()}>"Face the door"</GameButton>
       // Taking the focus would set carried food down before Undo could put it back.
       <GameButton
-        disabled={not hand.can_undo}
+        disabled={not moves.can_undo}
         on.mousedown={if hand.has_moved { event.prevent_default() }}
-        on.press={hand.undo()}
+        on.press={moves.undo()}
       >
         <Icon name={icons.undo_2}/>"Undo"
       </GameButton>
       <GameButton
-        disabled={hand.statuses.all(status => status.is_fine())}
-        on.press={hand.take_hint()}
+        disabled={preview.statuses.all(status => status.is_fine())}
+        on.press={moves.take_hint()}
       >
         <Icon name={icons.lightbulb}/>"Hint"
       </GameButton>
