@@ -1,3 +1,4 @@
+import page
 import widgets/dialog
 import widgets/toasts
 import ./calendar { Calendar }
@@ -31,11 +32,16 @@ view Page() {
 
   // The note's length follows a drag. If the page's did too, the browser would scroll it, or add a
   // scrollbar, and the shelf would move under the pointer.
-  live held_height = hand.hold?.drag?.page_height
+  var held_height = 0.0
+
+  fn hold_height() {
+    whole = page.rect("main") else panic("the page isn't drawn")
+    @held_height = whole.height
+  }
 
   <main
-    class.dragging={@held_height is not none}
-    style.--held-height="{@held_height else 0.0}px"
+    class.dragging={hand.is_dragging}
+    style.--held-height="{@held_height}px"
     on.keydown={keys.press(event)}
   >
     <header>
@@ -45,7 +51,7 @@ view Page() {
       <button on.click={@is_starting_over = true}>"New week"</button>
     </header>
     <div class="front"><Doorway/></div>
-    <div class="board"><Overhead/></div>
+    <div class="board"><Overhead on.drag_start={hold_height()}/></div>
     if not game.week.is_over() {
       <Toolbar class="tools"/>
       <PlanStrip class="plan"/>

@@ -14,7 +14,7 @@ const elbow_room = 45
 const kitchen = Surface { ..shelf, front: left_bag.front }
 
 pub type Grip = body | knob
-pub data Drag { pointer: Int, grip: Grip, pressed_at: Vector, start: Item, page_height: F64 }
+pub data Drag { pointer: Int, grip: Grip, pressed_at: Vector, start: Item }
 
 // The player asks for `wanted`, and `landing` is the closest that the item can get to it. There's
 // no `drag` if it's carried by the keys.
@@ -23,6 +23,7 @@ pub data Hold { drag: Drag?, wanted: Item, landing: Item, is_snapped: Bool = fal
 pub var chosen: Food? = none
 pub var hold: Hold? = none
 
+pub live is_dragging = @hold?.drag is not none
 pub live is_carrying = @hold is some(hold) and hold.drag is none
 
 // Whether there's held food that has been moved or turned since it was lifted.
@@ -44,11 +45,11 @@ pub fn choose(food: Food?) {
 
 fn chosen_item() -> Item? { game.week.fridge.items.get(try @chosen) }
 
-pub fn grab(item: Item, grip: Grip, pointer: Int, pressed_at: Vector, page_height: F64) {
+pub fn grab(item: Item, grip: Grip, pointer: Int, pressed_at: Vector) {
   if @is_carrying {
     set_down()
   } else if @hold is none or is_dragged_by(pointer) {
-    take_hold(item, Drag { pointer, grip, pressed_at, start: item, page_height })
+    take_hold(item, Drag { pointer, grip, pressed_at, start: item })
   }
 }
 

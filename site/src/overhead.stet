@@ -24,20 +24,21 @@ fn point_under(event: PointerEvent) -> Vector {
       * (F64(frame.width()) / box.width)
 }
 
-fn press(event: PointerEvent, item: Item, grip: Grip) {
-  event.stop_propagation()
-  if event.button != 0 { return }
-  whole = page.rect("main") else panic("the page isn't drawn")
-  hand.grab(item, grip, event.id, point_under(event), whole.height)
-}
-
 fn lift(event: KeyEvent, item: Item) {
   event.prevent_default()
   if not event.repeat { hand.carry_or_set_down(item) }
 }
 
-pub view Overhead() {
+// `on.drag_start` comes before anything has been redrawn for the drag.
+pub view Overhead(on.drag_start) {
   var rolled = 0.0
+
+  fn press(event: PointerEvent, item: Item, grip: Grip) {
+    event.stop_propagation()
+    if event.button != 0 { return }
+    hand.grab(item, grip, event.id, point_under(event))
+    if hand.is_dragged_by(event.id) { on.drag_start() }
+  }
 
   // Over anything but the chosen item, the wheel is left to scroll the page.
   fn roll(event: PointerEvent, item: Item) {
@@ -107,20 +108,17 @@ pub view Overhead() {
         fill={hold.wanted.food.color}
       />
     }
-    if preview.chosen_status is some(status) { <Knob item={status.item}/> }
+    if preview.chosen_status is some(status) {
+      <Knob item={status.item} on.pointerdown={press(event, status.item, :knob)} on.pointermove={}/>
+    }
   </svg>
 }
 
 // The handle that turns an item. It sticks out of the label, so the label faces where it's pulled.
-view Knob(item: Item) {
+view Knob(item: Item, ...g) {
   live place = shapes.on_item(item, item.footprint().reach(item.heading) / compass.unit + 28, 0)
 
-  <g
-    class="knob"
-    transform="translate({@place.svg()}) rotate({shapes.angle_of(item)})"
-    on.pointerdown={press(event, item, :knob)}
-    on.pointermove={}
-  >
+  <g class="knob" transform="translate({@place.svg()}) rotate({shapes.angle_of(item)})" ...>
     <circle r="22" fill="transparent"/>
     <path d="M0-22v9"/>
     <circle class="cap" r="13"/>
