@@ -1,26 +1,28 @@
 import json
 import test_tabs { BrowserTab, css, open_tab, wait }
 import ./food { Food }
-import ./player { ask_for_plan, open_with, pick_up, piece, place_of, point, sleep_on_it }
+import ./player {
+  ask_for_plan, forecast, miss_save, notices, open_with, pick_up, piece, place_of, point,
+  saved_week, sleep_on_it,
+}
 import ./samples { at, backward_milk, six_dinners }
 
 with test_tabs
 
-fn forecast(tab: BrowserTab) -> Text { tab.texts(css("#forecast"))[0] }
 fn strip(tab: BrowserTab) -> Text { tab.texts(css("#plan")).join("") }
 fn helped_days(tab: BrowserTab) -> Int { tab.count(css(".helped")) }
 
 test "a plan moves nothing until it's carried out, and one Undo takes that back" {
   tab = open_with(backward_milk)
-  expect forecast(tab) == "Closing now costs 2 points."
+  expect forecast(tab) == 2
   ask_for_plan(tab)
   expect strip(tab) == "1 item left to move. Tonight will then cost 0 points."
   expect place_of(tab, :milk) == "300 100 180" and tab.is_disabled("Undo")
   tab.click("Do it for me")
-  expect forecast(tab) == "All set for the night." and place_of(tab, :soup) == "100 270 0"
+  expect forecast(tab) == 0 and place_of(tab, :soup) == "100 270 0"
   expect strip(tab) == "0 items left to move. Tonight will then cost 0 points."
   tab.click("Undo")
-  expect forecast(tab) == "Closing now costs 2 points." and tab.is_disabled("Undo")
+  expect forecast(tab) == 2 and tab.is_disabled("Undo")
   expect strip(tab) == "1 item left to move. Tonight will then cost 0 points."
   expect tab.name_of(css(".helped")) == "Helped on Monday"
 }
@@ -42,7 +44,7 @@ test "the first Monday always gets the same plan" {
 test "a shelf that costs nothing gets no question and no mark" {
   tab = open_with([at(:milk, 300, 100), at(:soup, 100, 270, due: 0)])
   tab.click("Show me how")
-  expect tab.count(css("dialog")) == 0 and tab.has_text(css(".toast"), "Nothing needs moving.")
+  expect tab.count(css("dialog")) == 0 and notices(tab) == ["Nothing needs moving."]
   wait(6s)
   expect strip(tab) == "" and helped_days(tab) == 0
 }
@@ -57,13 +59,13 @@ test "a shelf that can't be bettered gets no plan and no mark" {
     at(:cake, 300, 60, due: 0),
   ])
   ask_for_plan(tab)
-  expect tab.has_text(css(".toast"), "I found nothing better.")
+  expect notices(tab) == ["I found nothing better."]
   expect strip(tab) == "" and helped_days(tab) == 0
 }
 
 test "a plan saves furry butter, and leaves it its fur" {
   tab = open_with([at(:butter, 300, 60, due: 0, age: 2), at(:milk, 300, 280)])
-  expect forecast(tab) == "Closing now costs 17 points."
+  expect forecast(tab) == 17
   ask_for_plan(tab)
   expect strip(tab).ends_with("cost 0 points.")
   tab.click("Do it for me")
@@ -77,7 +79,7 @@ test "a plan saves furry butter, and leaves it its fur" {
 test "a plan that isn't free says what it costs, and the night charges just that" {
   set_time_limit(120s)
   tab = open_with(six_dinners)
-  expect forecast(tab) == "Closing now costs 14 points."
+  expect forecast(tab) == 14
   ask_for_plan(tab)
   cost = [5, 6, 7, 8, 9, 10].first_where(it => strip(tab).ends_with("then cost {it} points."))
     else panic("the page says: {strip(tab)}")
@@ -139,7 +141,7 @@ test "a plan stays through moves, hints and Undo, and a second one marks the day
   expect tab.is_visible("Hide the plan")
   tab.click("Undo")
   ask_for_plan(tab)
-  expect json.decode<Week>(tab.stored(:local, "week") else "").helped == [0]
+  expect saved_week(tab).helped == [0]
 }
 
 type Ending = hide | door | new_week | reload | other_tab | sleeping_tab
@@ -163,7 +165,7 @@ test "a plan ends when it's hidden, or the game moves on" {
     :other_tab => open_tab("/").press_in(piece(:soup), "right")
     :sleeping_tab => {
       newer = json.encode(Week(:solo, 2))
-      tab.store(:local, "week", newer, is_heard: false)
+      miss_save(tab, newer)
       tab.click("Do it for me")
       expect tab.stored(:local, "week") == newer
     }
@@ -295,9 +297,9 @@ test "a plan that's shown as another tab closes Sunday's door never leaves a bes
 test "a tab that slept through a plan can't finish the week as unhelped" {
   tab = open_with(backward_milk, day: 6)
   tab.press_in(piece(:milk), "e")
-  var helped = json.decode<Week>(tab.stored(:local, "week") else "")
+  var helped = saved_week(tab)
   helped.mark_helped()
-  tab.store(:local, "week", json.encode(helped), is_heard: false)
+  miss_save(tab, json.encode(helped))
   if each(true, false) { tab.click("Undo") } else { sleep_on_it(tab) }
   sleep_on_it(tab)
   expect tab.is_visible("See how the week went") and tab.stored(:local, "best") is none

@@ -1,5 +1,5 @@
 import test_tabs { css, open_tab, wait }
-import ./player { drop_at, open_with, pick_up, piece, place_of, point, sleep_on_it }
+import ./player { drop_at, forecast, open_with, pick_up, piece, place_of, point, sleep_on_it }
 import ./samples { at, backward_milk }
 
 with test_tabs
@@ -20,7 +20,7 @@ test "the night goes as the note said it would" {
   expect tab.texts(css(".lane")) == ["clear", "blocked"]
   expect tab.texts(css("#overlooked .words"))
     == ["Butter hidden behind the milk", "Bacon turned away", "Jam still in the bag"]
-  expect tab.texts(css("#forecast")) == ["Closing now costs 29 points."]
+  expect forecast(tab) == 29
 
   sleep_on_it(tab)
   expect tab.texts(css("dialog .when, dialog h2")) == ["Monday night", "Were those footsteps?"]
@@ -63,7 +63,7 @@ test "closing the door twice passes one night, and nothing can be moved or undon
   tab = open_with([at(:milk, 300, 200)])
   tab.focus(piece(:milk))
   tab.click("Turn clockwise")
-  expect tab.texts(css("#forecast")) == ["All set for the night."]
+  expect forecast(tab) == 0
   tab.click("Close the door")
   tab.click("Close the door")
   tab.focus(piece(:milk))
@@ -96,7 +96,7 @@ test "closing the door with food in hand keeps the note's promise" {
   tab = open_with([at(:butter, 300, 100, age: 2), at(:milk, 300, 200)])
   pick_up(tab, 300, 200)
   point(tab, 500, 100)
-  expect tab.texts(css("#forecast")) == ["All set for the night."]
+  expect forecast(tab) == 0
   tab.press_in("Close the door", "enter")
   wait(2s)
   expect tab.texts(css("dialog h2")) == ["Nothing lost"]
@@ -196,8 +196,7 @@ test "the report's headline and story fit each kind of night" {
   )
   tab = open_with([item, butter], day: 3)
   expect tab.texts(css("#tonight strong")) == [item.food.title]
-  expect tab.texts(css("#forecast"))[0]
-    == if cost == 0 { "All set for the night." } else { "Closing now costs {cost} points." }
+  expect forecast(tab) == cost
   sleep_on_it(tab)
   expect tab.texts(css("dialog h2, .news p")) == [title, told]
   tab.press("escape")

@@ -1,11 +1,9 @@
 // No claim says what a view draws. So this reads each sign on the page, closes the door, and
 // compares them with what the saved game says became of the food.
-import json
 import test_tabs { BrowserTab, css, wait }
 import ./item { Item }
-import ./player { open_with, pick_up, piece, point }
+import ./player { forecast, open_with, pick_up, piece, point, saved_week }
 import ./samples { jumble }
-import ./week { Week }
 
 fn titles(items: [Item]) -> List<Text> { items.map(item => Text(item.food.title)) }
 
@@ -20,7 +18,7 @@ fn expect_signs_to_come_true(tab: BrowserTab, items: [Item], today: Int) {
   said_ready = tab.texts(css("#tonight .fine strong"))
   said_overlooked = tab.texts(css("#overlooked strong"))
   drawn_hidden = tab.texts(css(".unseen .name"))
-  forecast = tab.texts(css("#forecast"))[0]
+  said_cost = forecast(tab)
 
   due = items.filter(item => (item.due else 7) <= today)
   expect marks_just(tab, ".packet", items) and marks_just(tab, ".lines", items)
@@ -30,7 +28,7 @@ fn expect_signs_to_come_true(tab: BrowserTab, items: [Item], today: Int) {
   tab.press_in("Close the door", "enter")
   drawn_leaving = tab.texts(css(".leaving .name"))
   wait(2s)
-  morning = json.decode<Week>(tab.stored(:local, "week") else "").fridge.items
+  morning = saved_week(tab).fridge.items
   news = tab.texts(css(".news p"))
   walked = items.filter(item => news.any(line => {
     line.starts_with("{item.food.title}:") and line.ends_with("walked out.")
@@ -44,8 +42,7 @@ fn expect_signs_to_come_true(tab: BrowserTab, items: [Item], today: Int) {
   expect drawn_hidden == titles(furred)
   expect said_overlooked == titles(furred.filter(item => not due.has(item)))
   cost = 2 * furred.size + 5 * (due.size - eaten.size) + 10 * walked.size
-  expect forecast
-    == if cost == 0 { "All set for the night." } else { "Closing now costs {cost} points." }
+  expect said_cost == cost
   expect tab.texts(css("#score"))[0] == "Score {max(0, 100 - cost)}"
 }
 

@@ -1,7 +1,8 @@
 import json
 import test_tabs { BrowserTab, css, wait }
 import ./player {
-  ask_for_plan, open_with, pick_up, piece, place_of, point, saved_game, sleep_on_it,
+  ask_for_plan, miss_save, notices, open_with, pick_up, piece, place_of, point, saved_game,
+  saved_week, sleep_on_it,
 }
 import ./samples { at, backward_milk }
 
@@ -16,7 +17,7 @@ fn played_to_wednesday() -> Week {
 
 test "a move in a tab that slept through two days doesn't erase them" {
   tab = open_with([at(:milk, 300, 200)])
-  tab.store(:local, "week", json.encode(played_to_wednesday()), is_heard: false)
+  miss_save(tab, json.encode(played_to_wednesday()))
   tab.press_in(piece(:milk), "e")
   tab.reload()
   expect tab.texts(css(".note h2")) == ["Wednesday"]
@@ -30,7 +31,7 @@ test "whatever is done in a tab that slept, it catches up and leaves the newer g
   tab = open_with([at(:milk, 300, 200, heading: 12)], day: if step == :replay { 7 } else { 0 })
   tab.press_in(piece(:milk), "e")
   newer = json.encode(played_to_wednesday())
-  tab.store(:local, "week", newer, is_heard: false)
+  miss_save(tab, newer)
   match step {
     :turn => tab.press("e")
     :slide => tab.press("left")
@@ -72,7 +73,7 @@ test "with food in hand, a tab that slept only catches up, and the next press ac
     tab.press_in(piece(:milk), "enter")
   }
 
-  tab.store(:local, "week", risky_wednesday(), is_heard: false)
+  miss_save(tab, risky_wednesday())
   if is_dragging {
     tab.press_in(button, "enter")
     tab.pointer_up()
@@ -80,8 +81,7 @@ test "with food in hand, a tab that slept only catches up, and the next press ac
     tab.click(button)
   }
 
-  expect tab.texts(css(".toast > span"))
-    == ["The game has moved on in another tab, so here it is as it stands."]
+  expect notices(tab) == ["The game has moved on in another tab, so here it is as it stands."]
   expect_only_to_catch_up(tab)
 
   if is_dragging { tab.press("enter") } else { tab.click(button) }
@@ -123,8 +123,7 @@ test "the day's buttons are all listed here" {
 
 fn expect_only_to_catch_up(tab: BrowserTab) {
   wait(2s)
-  expect json.decode<Week>(tab.stored(:local, "week") else "")
-    == json.decode<Week>(risky_wednesday())
+  expect saved_week(tab) == json.decode<Week>(risky_wednesday())
   expect tab.texts(css("#score, h2, #forecast"))
     == ["Score 100", "Wednesday", "Closing now costs 19 points."]
   expect tab.count(css("dialog, .outline, .helped")) == 0
@@ -145,7 +144,7 @@ test "no button changes a game that the tab slept through, however the food is h
     point(tab, 340, 100)
   }
 
-  tab.store(:local, "week", risky_wednesday(), is_heard: false)
+  miss_save(tab, risky_wednesday())
   match press {
     :click => tab.click(button)
     :tap => tab.tap(button)
@@ -191,12 +190,12 @@ test "in a tab that slept, Undo puts carried food back and catches up, but Escap
   tab = open_with(backward_milk)
   tab.press_in(piece(:milk), "enter")
   for _ in 0..5 { tab.press("right") }
-  tab.store(:local, "week", risky_wednesday(), is_heard: false)
+  miss_save(tab, risky_wednesday())
   tab.press(key)
   expect tab.count(css(".carried")) == 0 and tab.is_disabled("Undo")
   if key == "escape" {
     expect place_of(tab, :milk) == "300 100 180" and tab.texts(css("h2")) == ["Monday"]
-    expect tab.count(css(".toast")) == 0 and tab.stored(:local, "week") == risky_wednesday()
+    expect notices(tab).is_empty() and tab.stored(:local, "week") == risky_wednesday()
   } else {
     expect tab.has_text(css(".toast"), "The game has moved on")
     expect_only_to_catch_up(tab)
@@ -213,7 +212,7 @@ test "a key that's held down in a tab that slept doesn't go on to change the new
   )
   tab = open_for(target)
   tab.focus(target)
-  tab.store(:local, "week", risky_wednesday(), is_heard: false)
+  miss_save(tab, risky_wednesday())
   tab.key_down(key)
   tab.key_repeat(key)
   tab.key_up(key)
@@ -235,7 +234,7 @@ test "a save that's damaged, or that couldn't be written, isn't taken for anothe
   before = place_of(tab, :milk)
   tab.press_in(piece(:milk), "e")
   after = place_of(tab, :milk)
-  expect after != before and tab.count(css(".toast")) == 0
+  expect after != before and notices(tab).is_empty()
   tab.reload()
   expect place_of(tab, :milk) == after
 }

@@ -1,20 +1,15 @@
-import json
 import test_tabs { BrowserTab, css, open_tab }
 import ./compass { Point }
 import ./food { Food }
-import ./fridge { Fridge }
 import ./item { Item }
-import ./player { ask_for_plan, drop_at, open_with, pick_up, piece, place_of, point, travel }
+import ./player {
+  ask_for_plan, drop_at, forecast, open_with, pick_up, piece, place_of, point, saved_week, travel,
+}
 import ./samples { at, backward_milk, jumble, six_dinners }
-import ./week { Week }
 
 with test_tabs
 
 fn outlined(tab: BrowserTab) -> List<Text> { tab.texts(css(".outline")) }
-
-fn saved_fridge(tab: BrowserTab) -> Fridge {
-  json.decode<Week>(tab.stored(:local, "week") else "").fridge
-}
 
 test "outlines go and come back as food reaches and leaves its place" {
   tab = open_with(backward_milk)
@@ -59,7 +54,7 @@ test "each outline shows where its food and its label end up, and nothing else m
   })
 
   tab.click("Do it for me")
-  packed = saved_fridge(tab).items
+  packed = saved_week(tab).fridge.items
   for i, item in items {
     place = packed[item.food]
     label = tab.attribute(css("#piece-{item.food.name} .label"), "points")
@@ -89,7 +84,7 @@ fn open_planned(items: [Item], food: Food) -> (BrowserTab, Point, Text) {
   tab = open_with(items)
   ask_for_plan(tab)
   tab.click("Do it for me")
-  center = saved_fridge(tab).items[food].center
+  center = saved_week(tab).fridge.items[food].center
   place = place_of(tab, food)
   tab.click("Undo")
   (tab, center, place)
@@ -156,7 +151,7 @@ test "turning or sliding food beside its outline doesn't snap it, but lifting it
   drop_at(tab, F64(goal.x + 12 * inward(goal)), F64(goal.y - 90))
 
   // It may have shuffled aside to make room for a turn.
-  milk = saved_fridge(tab).items[:milk]
+  milk = saved_week(tab).fridge.items[:milk]
   expect milk.heading == 12 and 0 < milk.center.squared_distance(goal) <= 15 * 15
   tab.press_in(piece(:milk), "enter")
   tab.press("enter")
@@ -168,18 +163,18 @@ test "a plan that's followed by hand costs what it said" {
   tab = open_tab("/")
   ask_for_plan(tab)
   tab.click("Do it for me")
-  packed = saved_fridge(tab)
+  packed = saved_week(tab).fridge
   tab.click("Undo")
 
   // Food that finds no room on its outline lands beside it, and is tried again.
   for _ in 0..4 {
     for food, place in packed.items {
-      now = saved_fridge(tab).items[food]
+      now = saved_week(tab).fridge.items[food]
       if now == place { continue }
       pick_up(tab, F64(now.center.x), F64(now.center.y))
       drop_at(tab, F64(place.center.x + 5), F64(place.center.y - 5))
     }
   }
 
-  expect outlined(tab).is_empty() and tab.texts(css("#forecast")) == ["All set for the night."]
+  expect outlined(tab).is_empty() and forecast(tab) == 0
 }

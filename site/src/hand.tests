@@ -1,5 +1,5 @@
 import test_tabs { css, open_tab }
-import ./player { drop_at, open_with, pick_up, piece, place_of, point }
+import ./player { drop_at, forecast, open_with, pick_up, piece, place_of, point }
 import ./samples { at }
 
 with test_tabs
@@ -102,11 +102,10 @@ test "shopping isn't in the front view, and can be chosen from the note" {
 
 test "the note and its forecast follow a drag before it's let go" {
   tab = open_with([at(:butter, 300, 100), at(:milk, 300, 200, age: 1)])
-  expect tab.texts(css("#seen, #forecast"))
-    == ["1 of 2 labels in sight", "Closing now costs 2 points."]
+  expect tab.texts(css("#seen")) == ["1 of 2 labels in sight"] and forecast(tab) == 2
   pick_up(tab, 300, 200)
   point(tab, 500, 100)
-  expect tab.texts(css("#seen, #forecast")) == ["2 of 2 labels in sight", "All set for the night."]
+  expect tab.texts(css("#seen")) == ["2 of 2 labels in sight"] and forecast(tab) == 0
 }
 
 test "food that's let go over a full bag stays at the last place that had room" {

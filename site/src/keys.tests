@@ -1,5 +1,5 @@
 import test_tabs { css }
-import ./player { open_with, pick_up, piece, place_of, point, travel }
+import ./player { forecast, open_with, pick_up, piece, place_of, point, travel }
 import ./samples { at, jumble }
 
 with test_tabs
@@ -71,10 +71,10 @@ test "even with Shift, an arrow hops food from the shelf's edge into a bag" {
   tab = open_with([at(:soup, 100, 280, due: 0)])
   tab.press_in(piece(:soup), "shift+down")
   expect place_of(tab, :soup) == "100 600 0"
-  expect tab.texts(css("#forecast")) == ["Closing now costs 15 points."]
+  expect forecast(tab) == 15
   tab.click("Undo")
   expect place_of(tab, :soup) == "100 280 0"
-  expect tab.texts(css("#forecast")) == ["All set for the night."]
+  expect forecast(tab) == 0
 }
 
 test "the keys can take the shopping to any place and angle that has room" {

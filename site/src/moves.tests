@@ -1,6 +1,8 @@
 // Hint and Undo. The cases of "Face the door" are in toolbar.tests.
 import test_tabs { css }
-import ./player { ask_for_plan, drop_at, open_with, pick_up, piece, place_of, point, travel }
+import ./player {
+  ask_for_plan, drop_at, forecast, notices, open_with, pick_up, piece, place_of, point, travel,
+}
 import ./samples { at, backward_milk }
 
 with test_tabs
@@ -22,9 +24,9 @@ test "a hint doesn't save a dinner by hiding food that's about to walk out" {
     at(:mustard, 331, 82, heading: 2),
     at(:cider, 147, 72, heading: 2, due: 0, age: 2),
   ])
-  expect tab.texts(css("#forecast")) == ["Closing now costs 5 points."]
+  expect forecast(tab) == 5
   tab.click("Hint")
-  expect tab.texts(css("#forecast")) == ["Closing now costs 2 points."]
+  expect forecast(tab) == 2
   expect tab.name_of(piece(:bacon)) == "Bacon, in sight"
 }
 
@@ -34,7 +36,7 @@ test "a hint during a drag mends the shelf that's shown" {
   pick_up(tab, 500, 200)
   point(tab, 300, 200)
   tab.press_in("Hint", "enter")
-  expect tab.count(css(".toast")) == 0 and tab.texts(css("#forecast")) == ["All set for the night."]
+  expect notices(tab).is_empty() and forecast(tab) == 0
   tab.press("ctrl+z")
   expect place_of(tab, :milk) == "300 200 0" and place_of(tab, :butter) == "300 100 0"
 }
@@ -51,8 +53,8 @@ test "a hint owns up when nothing helps, and covers none of the day's buttons" {
   (width, height) = each((1280, 800), (1366, 650), (360, 740))
   tab.resize(width, height)
   tab.click("Hint")
-  expect tab.has_text(css(".toast"), "I'm stumped") and tab.is_disabled("Undo")
-  expect tab.has_text(css(".toast"), "Show me how")
+  expect notices(tab) == ["I'm stumped. Try \"Show me how\", which repacks the whole shelf."]
+  expect tab.is_disabled("Undo")
   toast = tab.bounding_box(css(".toast"))
   expect not tab.bounding_boxes(css(".toolbar button, .note button")).any(it => it.overlaps(toast))
 }

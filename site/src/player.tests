@@ -4,6 +4,7 @@ import test_tabs { BrowserTab, css, open_blank_tab, wait }
 import ./food { Food }
 import ./item { Item }
 import ./samples { fridge_of }
+import ./week { Week }
 
 // The save of a game that has just these items. With no helped days, it's one from before there
 // were plans.
@@ -19,6 +20,24 @@ pub fn open_with(items: [Item], day: Int = 0, helped: [Int] = []) -> BrowserTab 
   tab.store(:local, "week", saved_game(items, day: day, helped: helped))
   tab.visit("/")
   tab
+}
+
+pub fn saved_week(tab: BrowserTab) -> Week { json.decode<Week>(tab.stored(:local, "week") else "") }
+
+// Another tab saves this game, and this one sleeps through it.
+pub fn miss_save(tab: BrowserTab, save: Str) { tab.store(:local, "week", save, is_heard: false) }
+
+pub fn notices(tab: BrowserTab) -> List<Text> { tab.texts(css(".toast > span")) }
+
+// What the note says that closing the door would cost. It panics at any other wording.
+pub fn forecast(tab: BrowserTab) -> Int {
+  said = tab.texts(css("#forecast"))
+  if said == ["All set for the night."] { return 0 }
+  for points in 1..1000 {
+    if said == ["Closing now costs {points} points."] { return points }
+  }
+
+  panic("the note says: {said.join(", ")}")
 }
 
 pub fn point(tab: BrowserTab, x: F64, y: F64) { tab.point_at(css("#overhead"), x, y) }

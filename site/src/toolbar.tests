@@ -1,25 +1,19 @@
 import json
 import test_tabs { BrowserTab, css, wait }
 import ./player {
-  ask_for_plan, drop_at, open_with, pick_up, piece, place_of, point, sleep_on_it, travel,
+  ask_for_plan, drop_at, forecast, miss_save, notices, open_with, pick_up, piece, place_of, point,
+  saved_week, travel,
 }
 import ./samples { at, backward_milk }
-import ./week { Week }
 
 with test_tabs
-
-fn notices(tab: BrowserTab) -> List<Text> { tab.texts(css(".toast > span")) }
-
-fn costs(tab: BrowserTab, points: Int) -> Bool {
-  tab.texts(css("#forecast")) == ["Closing now costs {points} points."]
-}
 
 // Once the cake faces the door, it hides the pesto.
 const cake_and_pesto = [at(:cake, 300, 240, heading: 6), at(:pesto, 414, 60, heading: 1)]
 
 test "a hidden label is turned to the door for free, with nothing chosen" {
   tab = open_with(backward_milk)
-  expect costs(tab, 2)
+  expect forecast(tab) == 2
   if each(true, false) { tab.click("Face the door") } else { tab.press("f") }
   expect notices(tab) == ["Turned 1 item."] and tab.is_visible("All set for the night.")
   tab.reload()
@@ -33,12 +27,12 @@ test "one Undo takes back all the turns of a press" {
     at(:milk, 300, 100, heading: 6),
     at(:butter, 500, 100, heading: 18),
   ])
-  expect costs(tab, 6)
+  expect forecast(tab) == 6
   tab.press_in(piece(:jam), "f")
   expect notices(tab) == ["Turned 3 items."] and tab.is_visible("3 of 3 labels in sight")
   tab.click("Undo")
   expect place_of(tab, :jam) == "100 100 90" and place_of(tab, :milk) == "300 100 90"
-  expect place_of(tab, :butter) == "500 100 270" and costs(tab, 6) and tab.is_disabled("Undo")
+  expect place_of(tab, :butter) == "500 100 270" and forecast(tab) == 6 and tab.is_disabled("Undo")
 }
 
 test "sideways food whose label is in sight keeps its angle" {
@@ -53,26 +47,26 @@ test "food that faces the door already, or is in a bag, isn't turned or counted"
   tab = open_with([at(:butter, 300, 60), at(:milk, 300, 280), at(:pickles, 100, 640, heading: 6)])
   tab.click("Face the door")
   expect notices(tab) == ["Nothing turned."] and place_of(tab, :pickles) == "100 640 90"
-  expect costs(tab, 12) and tab.is_disabled("Undo")
+  expect forecast(tab) == 12 and tab.is_disabled("Undo")
 }
 
 test "food is turned even if that doesn't help, and keeps its fur" {
   tab = open_with([at(:butter, 300, 60, heading: 12, age: 2), at(:milk, 300, 280)])
-  expect costs(tab, 12)
+  expect forecast(tab) == 12
   tab.click("Face the door")
   expect notices(tab) == ["Turned 1 item."] and place_of(tab, :butter) == "300 60 0"
   tab.focus(piece(:butter))
   expect tab.texts(css("#chosen strong")) == ["Butter: hidden behind the milk"]
-  expect tab.has_text(css("#chosen"), "2 nights of fur") and costs(tab, 12)
+  expect tab.has_text(css("#chosen"), "2 nights of fur") and forecast(tab) == 12
 }
 
 test "a label that a press hides is turned only by the next" {
   tab = open_with(cake_and_pesto)
-  expect tab.name_of(piece(:pesto)) == "Pesto, in sight" and costs(tab, 2)
+  expect tab.name_of(piece(:pesto)) == "Pesto, in sight" and forecast(tab) == 2
   tab.click("Face the door")
   expect notices(tab) == ["Turned 1 item."] and place_of(tab, :cake) == "300 240 0"
   expect tab.name_of(piece(:pesto)) == "Pesto, hidden behind the cake"
-  expect place_of(tab, :pesto) == "414 60 15" and costs(tab, 2)
+  expect place_of(tab, :pesto) == "414 60 15" and forecast(tab) == 2
   wait(6s)
   tab.click("Face the door")
   expect notices(tab) == ["Turned 1 item."] and place_of(tab, :pesto) == "414 60 0"
@@ -159,9 +153,9 @@ test "nothing is turned while the door is closing, behind the report, or once th
 test "a tab that slept turns nothing in the newer game, even if it was holding food" {
   tab = open_with(backward_milk)
   if each(true, false) { tab.press_in(piece(:milk), "enter") }
-  var newer = json.decode<Week>(tab.stored(:local, "week") else "")
+  var newer = saved_week(tab)
   newer.close_door()
-  tab.store(:local, "week", json.encode(newer), is_heard: false)
+  miss_save(tab, json.encode(newer))
   tab.press("f")
   expect notices(tab) == ["The game has moved on in another tab, so here it is as it stands."]
   expect tab.stored(:local, "week") == json.encode(newer) and tab.is_disabled("Undo")
