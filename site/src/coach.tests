@@ -1,11 +1,12 @@
 import json
 import test_tabs { BrowserTab, css, open_tab, wait }
 import ./food { Food }
+import ./planner { played_by_plans }
 import ./player {
   ask_for_plan, forecast, miss_save, notices, open_with, pick_up, piece, place_of, point,
   saved_week, sleep_on_it,
 }
-import ./samples { at, backward_milk, six_dinners }
+import ./samples { at, backward_milk, five_dinners, six_dinners }
 
 with test_tabs
 
@@ -51,13 +52,7 @@ test "a shelf that costs nothing gets no question and no mark" {
 
 test "a shelf that can't be bettered gets no plan and no mark" {
   set_time_limit(120s)
-  tab = open_with([
-    at(:lasagna, 74, 290, due: 0),
-    at(:curry, 224, 290, due: 0),
-    at(:tacos, 374, 290, due: 0),
-    at(:chicken, 524, 290, due: 0),
-    at(:cake, 300, 60, due: 0),
-  ])
+  tab = open_with(five_dinners)
   ask_for_plan(tab)
   expect notices(tab) == ["I found nothing better."]
   expect strip(tab) == "" and helped_days(tab) == 0
@@ -197,19 +192,6 @@ test "no plan is shown if the mark of a helped week can't be saved" {
   expect tab.is_visible("Do it for me") and helped_days(tab) == 1
 }
 
-// A Sunday whose shopping is still in the bags.
-fn full_house_sunday() -> Week {
-  var week = Week(:family, 3)
-  for day in 0..6 {
-    var search = Search(week.fridge, day)
-    while not search.is_done() { search = search.after_round() }
-    if search.best is some(plan) { week.repack(plan.packed) }
-    week.close_door()
-  }
-
-  week
-}
-
 fn start_thinking(tab: BrowserTab) {
   tab.click("Show me how")
   tab.click("Show me a plan")
@@ -219,7 +201,8 @@ fn start_thinking(tab: BrowserTab) {
 test "a new week that's started during the search gets no plan and no mark" {
   set_time_limit(120s)
   tab = open_tab("/")
-  tab.store(:local, "week", json.encode(full_house_sunday()))
+  crowded_sunday = played_by_plans(:family, 3, 6)
+  tab.store(:local, "week", json.encode(crowded_sunday))
   start_thinking(tab)
   tab.click("New week")
   expect strip(tab) == "Thinking…"

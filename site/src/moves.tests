@@ -3,7 +3,7 @@ import test_tabs { css }
 import ./player {
   ask_for_plan, drop_at, forecast, notices, open_with, pick_up, piece, place_of, point, travel,
 }
-import ./samples { at, backward_milk }
+import ./samples { at, backward_milk, five_dinners }
 
 with test_tabs
 
@@ -43,13 +43,7 @@ test "a hint during a drag mends the shelf that's shown" {
 
 test "a hint owns up when nothing helps, and covers none of the day's buttons" {
   set_time_limit(120s)
-  tab = open_with([
-    at(:lasagna, 74, 290, due: 0),
-    at(:curry, 224, 290, due: 0),
-    at(:tacos, 374, 290, due: 0),
-    at(:chicken, 524, 290, due: 0),
-    at(:cake, 300, 60, due: 0),
-  ])
+  tab = open_with(five_dinners)
   (width, height) = each((1280, 800), (1366, 650), (360, 740))
   tab.resize(width, height)
   tab.click("Hint")

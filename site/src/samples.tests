@@ -56,5 +56,14 @@ pub const six_dinners = [
   at(:pie, 400, 60, heading: 12, due: 0),
 ]
 
+// The four tubs fill the shelf's width, so the cake is missed. No hint or plan betters it.
+pub const five_dinners = [
+  at(:lasagna, 74, 290, due: 0),
+  at(:curry, 224, 290, due: 0),
+  at(:tacos, 374, 290, due: 0),
+  at(:chicken, 524, 290, due: 0),
+  at(:cake, 300, 60, due: 0),
+]
+
 // It costs 2, since the milk faces the back wall.
 pub const backward_milk = [at(:milk, 300, 100, heading: 12), at(:soup, 100, 270, due: 0)]

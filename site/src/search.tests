@@ -1,24 +1,13 @@
+import ./food { Food }
 import ./item { Item }
-import ./samples { at, backward_milk, fridge_of, jumble, six_dinners }
+import ./planner { plan_for, played_by_plans }
+import ./samples { at, backward_milk, five_dinners, fridge_of, jumble, six_dinners }
 import ./shopping { Household }
 import ./week { Week }
-import ./food { Food }
-
-fn plan_for(fridge: Fridge, today: Day) -> Plan? {
-  var search = Search(fridge, today)
-  while not search.is_done() { search = search.after_round() }
-  search.best
-}
 
 // How many nights cost nothing, in a week that's played by plans alone.
 fn free_nights(household: Household, seed: u32) -> Int {
-  var week = Week(household, seed)
-  while not week.is_over() {
-    if plan_for(week.fridge, week.today()) is some(plan) { week.repack(plan.packed) }
-    week.close_door()
-  }
-
-  week.nights.count(report => report.sum(score.cost) == 0)
+  played_by_plans(household, seed, 7).nights.count(report => report.sum(score.cost) == 0)
 }
 
 test "every night of the first week has a free plan" {
@@ -46,17 +35,7 @@ test "six dinners that can't all slide out get a plan that misses one or two" {
 
 test "a shelf that costs nothing, or can't cost less, gets no plan" {
   set_time_limit(120s)
-  items: List<Item> = each(
-    [],
-    [at(:milk, 300, 100)],
-    [
-      at(:lasagna, 74, 290, due: 0),
-      at(:curry, 224, 290, due: 0),
-      at(:tacos, 374, 290, due: 0),
-      at(:chicken, 524, 290, due: 0),
-      at(:cake, 300, 60, due: 0),
-    ],
-  )
+  items: List<Item> = each([], [at(:milk, 300, 100)], five_dinners)
   expect plan_for(fridge_of(items), 0) is none
 }
 
