@@ -125,7 +125,7 @@ Everything else is only tested: which score is kept as the best, where a dropped
 - sketch.tests compares the search's quick arithmetic with the rules, on generated shelves. search.tests plays the first week and six of each household by plans alone.
 - toolbar.tests has the cases of "Face the door". facing.tests has boxes that are in each other's way, and on 60 crowded shelves tries every choice of the food that a press left unturned.
 - coach.tests and ghost.tests have the cases of "Show me how", each way to cancel a search or end a plan, and a second tab that plays meanwhile.
-- game.tests presses each of the day's buttons by mouse, finger, Enter and Space, with food in hand, in a tab that missed another's saves. It also has another tab's game arrive in the middle of each press.
+- pressing.tests presses each of the day's buttons by mouse, finger, Enter and Space, with food in hand, in a tab that missed another's saves. It also has another tab's game arrive in the middle of each press.
 - The other page tests include interrupted drags, a second finger, a door that's closed twice, full storage, and two tabs that play at once.
 - test/fur.mjs compares the pixels of the view from the door with and without each item's fur, on ten jumbled shelves, and checks that trimmed fur and eyes still show.
 - test/stalled_search.mjs asks for a plan while the search's script is late, hung or missing, and checks the five-second limit there. That a slow device gets the best plan so far was only tried by hand.

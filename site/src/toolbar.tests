@@ -1,8 +1,6 @@
-import json
 import test_tabs { BrowserTab, css, wait }
 import ./player {
-  ask_for_plan, drop_at, forecast, miss_save, notices, open_with, pick_up, piece, place_of, point,
-  saved_week, travel,
+  ask_for_plan, drop_at, forecast, notices, open_with, pick_up, piece, place_of, point, travel,
 }
 import ./samples { at, backward_milk }
 
@@ -148,17 +146,6 @@ test "nothing is turned while the door is closing, behind the report, or once th
   }
 
   expect notices(tab).is_empty() and place_of(tab, :milk) == "300 100 180"
-}
-
-test "a tab that slept turns nothing in the newer game, even if it was holding food" {
-  tab = open_with(backward_milk)
-  if each(true, false) { tab.press_in(piece(:milk), "enter") }
-  var newer = saved_week(tab)
-  newer.close_door()
-  miss_save(tab, json.encode(newer))
-  tab.press("f")
-  expect notices(tab) == ["The game has moved on in another tab, so here it is as it stands."]
-  expect tab.stored(:local, "week") == json.encode(newer) and tab.is_disabled("Undo")
 }
 
 test "the rules explain the button and its key, which does nothing behind them" {
