@@ -62,17 +62,17 @@ action think(take week: Week) {
   skip if running
 
   @searched = none
-  has_worker = await race(
+  could_search = await race(
     () => await run_rounds(week),
     () => {
       await sleep(patience)
-      true
+      @searched is not none
     },
   )
 
   if @searched?.best is some(plan) {
     game.show_plan(week, plan)
-  } else if has_worker and @searched is not none {
+  } else if could_search {
     toasts.show("I found nothing better.")
   } else {
     toasts.show("The search couldn't be loaded. Check your connection, and try again.")

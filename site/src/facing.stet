@@ -72,7 +72,7 @@ fn turning_with(first: Item, hidden: [Item]) -> List<Item> {
   claim has_to_turn(result, first, hidden) and clears_the_rest(result, hidden)
 
   var group: List<Item> = [first]
-  while hidden.first_where(it => not group.has(it) and is_in_way(it, group)) is some(next) {
+  while hidden.first_where(it => not group.has(it) and stops_turn(it, group)) is some(next) {
     invariant has_to_turn(group, first, hidden)
 
     group.push(next)
@@ -81,7 +81,7 @@ fn turning_with(first: Item, hidden: [Item]) -> List<Item> {
   group
 }
 
-fn is_in_way(other: Item, group: [Item]) -> Bool {
+fn stops_turn(other: Item, group: [Item]) -> Bool {
   group.any(item => not doorward(item).footprint().is_apart_from(other.footprint()))
 }
 

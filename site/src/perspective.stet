@@ -60,7 +60,7 @@ pub fn near_label(item: Item) -> List<Vector> {
 // The items in an order to paint them in. Distance alone won't do, since a small pot can be in
 // front of a long tub whose middle is nearer.
 pub fn back_to_front(items: [Item]) -> List<Item> {
-  var waiting = items.map(silhouette), painted = List<Item>()
+  var waiting = items.map(span_of), painted = List<Item>()
   while not waiting.is_empty() {
     hindmost = waiting.find_where(it => not waiting.any(other => it.is_in_front_of(other)))
     painted.push(
@@ -71,16 +71,17 @@ pub fn back_to_front(items: [Item]) -> List<Item> {
   painted
 }
 
-data Silhouette { item: Item, left: F64, right: F64 }
+// How far an item stretches across the picture.
+data Span { item: Item, left: F64, right: F64 }
 
-fn silhouette(item: Item) -> Silhouette {
+fn span_of(item: Item) -> Span {
   base = level(near_side(item), 0)
-  Silhouette { item, left: base[0].x, right: base[base.size - 1].x }
+  Span { item, left: base[0].x, right: base[base.size - 1].x }
 }
 
 // Some straight fence runs between any two items, and the one on the eye's side is in front. An
 // overlap that's too thin to see doesn't count.
-fn Silhouette.is_in_front_of(self, other: Silhouette) -> Bool {
+fn Span.is_in_front_of(self, other: Span) -> Bool {
   if min(@right, other.right) - max(@left, other.left) < 0.5 { return false }
   (near, far) = (@item.footprint(), other.item.footprint())
   for side in 0..notches {

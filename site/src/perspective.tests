@@ -64,7 +64,7 @@ test "the picture matches the lines on a crammed shelf too" (seed: u32) {
 
 test "the picture matches a line that's blocked just where two outlines meet" {
   (cream, lemonade) = (at(:cream, 64, 165), at(:lemonade, 54, 281))
-  expect (silhouette(lemonade).right - silhouette(cream).left).abs() < 0.5
+  expect (span_of(lemonade).right - span_of(cream).left).abs() < 0.5
   expect sight.lines(cream, [lemonade])[0].ending is :blocked(:lemonade, _)
   expect_picture_to_match_lines([lemonade, cream])
   expect_picture_to_match_lines(jumble(514829076, 400).shelved())

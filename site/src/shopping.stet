@@ -1,4 +1,5 @@
-// Plans a week's shopping and dinners. The same seed always gives the same week.
+// Draws up a week's shopping list, with the night that each dinner is due. The same seed always
+// gives the same week.
 import json { Json }
 import random { Rng }
 import ./compass { Point, notches }
@@ -41,13 +42,16 @@ spec fn is_full_shop(purchases: [Purchase], household: Household) -> Bool {
   }
 }
 
-pub fn plan(household: Household, seed: u32) -> List<Purchase> {
+pub fn list_for(household: Household, seed: u32) -> List<Purchase> {
   claim is_full_shop(result, household)
   claim every purchase in result { purchase.is_in_time() }
 
   var rng = random.new(seed)
   var purchases = deal(household, edit rng)
-  for day in 0..days_in_week { plan_dinner(edit purchases, day, household.eaten, edit rng) }
+  for day in 0..days_in_week {
+    choose_dinner(edit purchases, day, household.eaten, edit rng)
+  }
+
   purchases
 }
 
@@ -115,7 +119,7 @@ fn cut_piles(shop: [Food], edit rng: Rng) -> (List<Food>, List<Food>) {
 }
 
 // Dinner is the oldest leftovers, with anything else that's in the house by then.
-fn plan_dinner(edit purchases: List<Purchase>, day: Day, count: Int, edit rng: Rng) {
+fn choose_dinner(edit purchases: List<Purchase>, day: Day, count: Int, edit rng: Rng) {
   claim purchases.size == (old purchases).size
   claim every i, before in old purchases {
     purchases[i] == before

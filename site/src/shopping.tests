@@ -1,6 +1,6 @@
 // The starting shelf, and then each day's bags. A number is the night that the food is due.
 fn dealt(household: Household, seed: u32) -> List<Text> {
-  purchases = plan(household, seed)
+  purchases = list_for(household, seed)
   List.filled_by(days_in_week + 1, round => {
     purchases
       .filter(it => it.arrives == Day.of(round - 1))

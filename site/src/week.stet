@@ -23,7 +23,7 @@ pub type Week {
   claim @nights.size <= days_in_week
   claim every method except [close_door] { is_only_rearranged(old self, self) }
   claim every method {
-    if (old self).is_as_planned() { @is_as_planned() }
+    if (old self).matches_shopping_list() { @matches_shopping_list() }
   }
   claim every method except [mark_helped] { @helped == (old self).helped }
 
@@ -36,18 +36,18 @@ spec fn is_only_rearranged(before: Week, after: Week) -> Bool {
   }
 }
 
-// All the food in the house has been bought by today, and is due on the night that was planned.
+// All the food in the house has been bought by today, and is due on the night that the list gives.
 // This isn't a claim of the type, since then a change to the shop would make every save unreadable.
-spec fn Week.is_as_planned(self) -> Bool {
+spec fn Week.matches_shopping_list(self) -> Bool {
   every food, item in @fridge.items {
-    any it in @plan() {
+    any it in @shopping_list() {
       it.food == food and it.due == item.due and (it.arrives else 0) <= @today()
     }
   }
 }
 
 spec fn Week.has_todays_shopping(self) -> Bool {
-  every it in @plan() {
+  every it in @shopping_list() {
     if it.arrives == @today() {
       @fridge.items.get(it.food) is some(item) and item.age == 0 and not item.is_shelved()
     }
@@ -57,10 +57,10 @@ spec fn Week.has_todays_shopping(self) -> Bool {
 pub fn Week.new(household: Household, seed: u32) -> Week {
   claim result.household == household and result.seed == seed and result.nights.is_empty()
   claim result.helped.is_empty()
-  claim result.is_as_planned() and result.has_todays_shopping()
+  claim result.matches_shopping_list() and result.has_todays_shopping()
   claim every _, item in result.fridge.items { item.age == 0 }
 
-  purchases = shopping.plan(household, seed)
+  purchases = shopping.list_for(household, seed)
   var fridge = shopping.messy_shelf(purchases, seed)
   shopping.deliver(edit fridge, purchases, 0)
   Week { household, seed, fridge, nights: [] }
@@ -74,9 +74,10 @@ pub fn Week.today(self) -> Day {
   min(@nights.size, days_in_week - 1)
 }
 
-fn Week.plan(self) -> List<Purchase> { shopping.plan(@household, @seed) }
+fn Week.shopping_list(self) -> List<Purchase> { shopping.list_for(@household, @seed) }
 
-// What's due on a night. For one that's to come, that's its plan, less any food that's been lost.
+// What's due on a night. For one that's to come, that's what the shopping list gives, less any food
+// that's been lost.
 pub fn Week.dinner(self, day: Day) -> List<Food> {
   claim if day == @nights.size {
     (every food in result { @fridge.items.has(food) })
@@ -95,7 +96,7 @@ pub fn Week.dinner(self, day: Day) -> List<Food> {
   }
 
   lost = @nights.flat_map(report => report).filter(it => it.is_lost()).map(it => it.food)
-  @plan().filter(it => it.due == day and not lost.has(it.food)).map(it => it.food)
+  @shopping_list().filter(it => it.due == day and not lost.has(it.food)).map(it => it.food)
 }
 
 // Does nothing if there's no room there, or the week is over.
@@ -185,17 +186,17 @@ pub fn Week.close_door(edit self) {
     evening.fridge.items.has(food)
       or (item.age == 0
         and not item.is_shelved()
-        and @plan().has(Purchase { food, arrives: @today(), due: item.due }))
+        and @shopping_list().has(Purchase { food, arrives: @today(), due: item.due }))
   }
 
-  claim if evening.is_as_planned() and not @is_over() { @has_todays_shopping() }
+  claim if evening.matches_shopping_list() and not @is_over() { @has_todays_shopping() }
 
   if @is_over() { return }
   today = @today()
   var morning = night.morning_after(@fridge, today)
   if Day.of(today + 1) is some(tomorrow) {
     // This leaves out some of tomorrow's shopping only in a save that was edited by hand.
-    purchases = @plan()
+    purchases = @shopping_list()
     proof shopping.fewer_still_fit(purchases, tomorrow, it => not @fridge.items.has(it.food))
     shopping.deliver(edit morning, purchases.filter(it => not @fridge.items.has(it.food)), tomorrow)
   }

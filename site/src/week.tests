@@ -26,7 +26,7 @@ test "every dinner has one dish of leftovers, and no food comes twice" (
   household: Household,
   seed: u32,
 ) {
-  purchases = shopping.plan(household, seed)
+  purchases = shopping.list_for(household, seed)
   expect Set.of(purchases.map(it => it.food)).size == purchases.size
   for day in 0..7 {
     dinner = purchases.filter(it => it.due == day)
@@ -58,7 +58,7 @@ test "food that spoils is taken off later dinners, and food that's missed is add
   expect week.dinner(0) == [:lasagna, :pudding] and week.dinner(1) == [:lasagna, :mayo]
 }
 
-// This week's plan has lasagna on Wednesday.
+// This week's shopping list has lasagna on Wednesday.
 test "furry food stays on later dinners until it walks out" {
   (age, dinner) = each((1, List.filled(1, Food.lasagna)), (2, List<Food>()))
   var week = week_with([at(:lasagna, 300, 200, heading: 12, due: 2, age: age)])
@@ -95,7 +95,7 @@ test "nothing moves or ages once the week is over" {
 }
 
 test "a save that already has some of tomorrow's shopping keeps it, and gets the rest" {
-  [early, other] = shopping.plan(:solo, 1).filter(it => it.arrives == 2).map(it => it.food)
+  [early, other] = shopping.list_for(:solo, 1).filter(it => it.arrives == 2).map(it => it.food)
     else panic("two things come on Wednesday")
   var week = week_with([at(early, 300, 200, age: 2)], day: 1)
   week.close_door()
