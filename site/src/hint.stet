@@ -3,7 +3,7 @@
 import ./compass { Heading, Point, notches }
 import ./food { Food }
 import ./fridge { Fridge }
-import ./item { Day, Item, shelf, walking_age }
+import ./item { Day, Item, shelf }
 import ./lane
 import ./placing
 import ./score
@@ -86,7 +86,7 @@ fn cost_with(added: Item, rest: [Status], today: Day) -> Int {
   shelved = rest.map(it => it.item).filter(it => it.is_shelved())
   is_due = added.is_due(today)
   is_stuck = is_due and not lane.is_clear(added, shelved)
-  price(added, is_due, sight.is_seen(added, shelved), is_stuck)
+  score.quick_price(added, is_due, sight.is_seen(added, shelved), is_stuck)
     + rest.sum(status => cost_beside(status, added))
 }
 
@@ -97,17 +97,7 @@ fn cost_beside(status: Status, added: Item) -> Int {
   })
 
   is_stuck = status.is_stuck() or (status.is_due and lane.is_in_way(added, status.item))
-  price(status.item, status.is_due, lines_left >= sight.lines_needed, is_stuck)
-}
-
-fn price(item: Item, is_due: Bool, is_seen: Bool, is_stuck: Bool) -> Int {
-  if is_seen {
-    return if is_stuck { score.missed_dinner_cost } else { 0 }
-  }
-
-  score.fur_cost
-    + (if is_due { score.missed_dinner_cost } else { 0 })
-    + (if item.age + 1 == walking_age { score.loss_cost } else { 0 })
+  score.quick_price(status.item, status.is_due, lines_left >= sight.lines_needed, is_stuck)
 }
 
 // Dinner belongs at the front and the rest at the back, with tall things off to the sides.

@@ -1,6 +1,6 @@
 // A week starts with full marks, and each slip takes some away.
 import ./fridge { Fridge }
-import ./item { Day, Item }
+import ./item { Day, Item, walking_age }
 import ./lane
 import ./night { Outcome }
 import ./sight
@@ -14,6 +14,18 @@ pub fn cost(outcome: Outcome) -> Int {
   (if outcome.grew_fur() { fur_cost } else { 0 })
     + (if outcome.is_missed_dinner() { missed_dinner_cost } else { 0 })
     + (if outcome.is_lost() { loss_cost } else { 0 })
+}
+
+// What an item on the shelf will cost, for Hint and the search, which have their own quick ways to
+// tell how it stands. The night checks their answers, so `cost` and `penalty` mustn't use this.
+pub fn quick_price(item: Item, is_due: Bool, is_seen: Bool, is_stuck: Bool) -> Int {
+  if is_seen {
+    return if is_stuck { missed_dinner_cost } else { 0 }
+  }
+
+  fur_cost
+    + (if is_due { missed_dinner_cost } else { 0 })
+    + (if item.age + 1 == walking_age { loss_cost } else { 0 })
 }
 
 // What the rules charge for an item, going by the shelf as the door closes and not by any report.

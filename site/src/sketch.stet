@@ -3,7 +3,7 @@
 // Nothing is proved of it, so the real rules check whatever is found here.
 import ./compass { notches, unit }
 import ./food { Food }
-import ./item { Day, Item, walking_age }
+import ./item { Day, Item }
 import ./label
 import ./lane
 import ./score
@@ -220,17 +220,10 @@ pub fn Sketch.standing(self, i: Slot) -> Standing {
   body = @bodies[i]
   lines = if body.is_shelved { body.spot_count - screened.count_ones() } else { 0 }
   lines_short = max(0, sight.lines_needed - lines)
-  if_missed = if body.is_due { score.missed_dinner_cost } else { 0 }
-  cost = if not body.is_shelved {
-    score.loss_cost + if_missed
-  } else if lines_short > 0 {
-    score.fur_cost
-      + if_missed
-      + (if body.item.age + 1 == walking_age { score.loss_cost } else { 0 })
-  } else if in_the_way > 0 {
-    if_missed
+  cost = if body.is_shelved {
+    score.quick_price(body.item, body.is_due, lines_short == 0, in_the_way > 0)
   } else {
-    0
+    score.loss_cost + if body.is_due { score.missed_dinner_cost } else { 0 }
   }
 
   Standing { cost, lines_short, in_the_way, overlap }
