@@ -30,10 +30,7 @@ pub type Week {
 pub Week is Json
 
 spec fn is_only_rearranged(before: Week, after: Week) -> Bool {
-  after.nights == before.nights and every food: Food {
-    after.fridge.items.get(food).map(it => (it.age, it.due))
-      == before.fridge.items.get(food).map(it => (it.age, it.due))
-  }
+  after.nights == before.nights and has_same_food(before.fridge, after.fridge)
 }
 
 // All the food in the house has been bought by today, and is due on the night that the list gives.
@@ -106,8 +103,6 @@ pub fn Week.move(edit self, food: Food, center: Point, heading: Heading) {
     other == food or @fridge.items.get(other) == before.get(other)
   }
 
-  claim @fridge.items.get(food).map(it => (it.age, it.due))
-    == before.get(food).map(it => (it.age, it.due))
   claim identical(self, Week { ..old self, fridge: @fridge })
   claim if before.get(food) is some(item) {
     wanted = Item { ..item, center, heading }
