@@ -153,7 +153,9 @@ fn shelved_at(item: Item, center: Point, edit dice: Dice) -> Item {
   placing.pulled_onto(shelf, Item { ..item, center, heading })
 }
 
-// There are about four notches in a radian.
+// The search asks this of each moved item at every step, so it estimates what `hint.facing_eye`
+// finds by trying every heading. The two often differ by a notch, so sharing either would change
+// hints or plans. There are about four notches in a radian.
 fn roughly_facing_eye(center: Point) -> Heading {
   compass.turned(0, 4 * (center.x - sight.eye.x) / (sight.eye.y - min(center.y, shelf.depth())))
 }

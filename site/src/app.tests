@@ -1,5 +1,6 @@
 import test_tabs { BoundingBox, BrowserTab, css, open_tab, wait }
 import ./food { Food }
+import ./overhead { frame }
 import ./player { ask_for_plan, open_with, piece, place_of, sleep_on_it }
 import ./samples { at }
 
@@ -197,11 +198,11 @@ fn touch(tab: BrowserTab, food: Food) {
 
 // Goes to the point of the screen that showed (x, y) when the shelf was in that box.
 fn slide_to(tab: BrowserTab, shelf: BoundingBox, x: F64, y: F64) {
-  (tools, scale) = (tab.bounding_box(css(".tools")), shelf.width / 668.0)
+  (tools, scale) = (tab.bounding_box(css(".tools")), shelf.width / F64(frame.width()))
   tab.finger_move(
     css(".tools"),
-    shelf.x + (x + 34.0) * scale - tools.x,
-    shelf.y + (y + 34.0) * scale - tools.y,
+    shelf.x + (x - F64(frame.left)) * scale - tools.x,
+    shelf.y + (y - F64(frame.back)) * scale - tools.y,
   )
 }
 

@@ -27,7 +27,7 @@ pub view Fur(item: Item, outline: [Vector], face: Vector, scale: F64 = 1.0) {
 }
 
 // The seed is fixed, so that the coat doesn't shimmer as the item is dragged.
-fn hairs(outline: [Vector], length: F64, spacing: F64 = 4.0, seed: Int = 0) -> Text {
+fn hairs(outline: [Vector], length: F64, spacing: F64, seed: Int) -> Text {
   var rng = random.new(seed), path = "", next = 0.0
   for edge in shapes.edges(outline) {
     run = edge.to - edge.from

@@ -3,15 +3,12 @@
 import ./compass { Heading, degrees_per_notch }
 import ./food { Food }
 import ./game
-import ./item { Item, Surface, left_bag, shelf }
+import ./item { Item }
 import ./placing
 import ./shapes { Vector }
 
 // How far an item may shuffle aside to make room for a turn, in millimeters.
 const elbow_room = 45
-
-// The keys can carry food over the shelf, the bags and the floor between them.
-const kitchen = Surface { ..shelf, front: left_bag.front }
 
 pub type Grip = body | knob
 pub data Drag { pointer: Int, grip: Grip, pressed_at: Vector, start: Item }
@@ -88,7 +85,7 @@ pub fn drag(pointer: Int, to: Vector) {
   }
 }
 
-fn reach_for(wanted: Item, within: Int = 150) {
+fn reach_for(wanted: Item, within: Int = placing.usual_reach) {
   landing = placing.nearest(game.week.fridge, wanted, within: within)
   if edit @hold is some(hold) {
     hold.wanted = wanted
@@ -145,7 +142,7 @@ pub fn nudge(toward: Heading, stride: Int) {
   if not game.can_move { return }
   if @hold is some(hold) {
     moved = Item { ..hold.wanted, center: hold.wanted.center.stepped(toward, stride) }
-    if @is_carrying { bring_to(placing.pulled_onto(kitchen, moved)) }
+    if @is_carrying { bring_to(placing.pulled_onto(placing.kitchen, moved)) }
     return
   }
 

@@ -68,6 +68,8 @@ fn places_for(item: Item, fridge: Fridge) -> List<Item> {
   places
 }
 
+// The heading that points most nearly at the eye. It tries them all, which a hint has time for.
+// The search doesn't, and has `annealing.roughly_facing_eye`.
 fn facing_eye(center: Point) -> Heading {
   var best = compass.doorward
   for heading in 0..notches {

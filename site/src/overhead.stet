@@ -3,7 +3,7 @@ import page
 import ./compass
 import ./game
 import ./ghost { Ghosts }
-import ./hand { Grip }
+import ./hand { Grip, Hold }
 import ./item { Item, Surface, left_bag, right_bag, shelf }
 import ./piece { Piece }
 import ./preview
@@ -12,10 +12,19 @@ import ./shapes { Vector, eye, points }
 import ./sight { Line }
 import ./survey { Status }
 
-const frame = Surface { left: -34, right: 634, back: -34, front: 738 }
+// What the picture shows, in millimeters.
+pub const frame = Surface { left: -34, right: 634, back: -34, front: 738 }
 
 // How far a wheel has to roll to turn an item one notch, in pixels.
 const wheel_notch = 40.0
+
+// Dragged food is drawn where it would land. If the pointer has it further from there than this
+// many millimeters, it's drawn under the pointer too. Any nearer, the two shapes would be clutter.
+const stray_distance = 20
+
+fn has_strayed(hold: Hold) -> Bool {
+  hold.wanted.center.squared_distance(hold.landing.center) > stray_distance * stray_distance
+}
 
 fn point_under(event: PointerEvent) -> Vector {
   box = page.rect("#overhead") else panic("the shelf isn't drawn")
@@ -74,6 +83,8 @@ pub view Overhead(on.drag_start) {
     for status in @shelved key status.item.food {
       if status.is_due { <Lane status={status}/> }
     }
+    // With an `on.pointermove`, even an empty one, a pressed element follows the pointer beyond the
+    // picture's edges. Its moves bubble up to the <svg>, which does the dragging.
     for status in preview.statuses key status.item.food {
       <Piece
         status={status}
@@ -100,8 +111,7 @@ pub view Overhead(on.drag_start) {
     }
     <Onlooker/>
     <Ghosts places={preview.left_to_move} chosen={hand.chosen}/>
-    if hand.hold is some(hold)
-        and (hand.is_carrying or hold.wanted.center.squared_distance(hold.landing.center) > 400) {
+    if hand.hold is some(hold) and (hand.is_carrying or has_strayed(hold)) {
       <polygon
         class="carried"
         points={points(shapes.rim(hold.wanted))}
@@ -109,6 +119,7 @@ pub view Overhead(on.drag_start) {
       />
     }
     if preview.chosen_status is some(status) {
+      // It follows the pointer as a piece does.
       <Knob item={status.item} on.pointerdown={press(event, status.item, :knob)} on.pointermove={}/>
     }
   </svg>

@@ -5,9 +5,20 @@ import ./item { Item, Surface, left_bag, right_bag, shelf }
 
 const search_step = 3
 
+// How far food may land from where it's wanted, in millimeters. That's about the width of the
+// widest pack, so it can get past a neighbor. Monday's shelf is scattered with this reach, so a
+// change would deal other weeks.
+pub const usual_reach = 150
+
+// The keys can take food over the shelf, the bags and the floor between them.
+pub const kitchen = Surface { ..shelf, front: left_bag.front }
+
+// Whichever way a hop goes, it can't be longer than this and still land in the kitchen.
+const longest_hop = max(kitchen.width(), kitchen.depth())
+
 // The free place that's closest to the wanted one, on the closest surface. It's none if there's no
 // room `within` that many millimeters.
-pub fn nearest(fridge: Fridge, wanted: Item, within: Int = 150) -> Item? {
+pub fn nearest(fridge: Fridge, wanted: Item, within: Int = usual_reach) -> Item? {
   claim if result is some(found) {
     fridge.has_room_for(found) and found == Item { ..wanted, center: found.center }
   }
@@ -53,7 +64,7 @@ pub fn pulled_onto(surface: Surface, item: Item) -> Item {
 // meets. If it can't move at all, it hops to the next free place in that direction.
 pub fn nudged(fridge: Fridge, item: Item, toward: Heading, stride: Int) -> Item? {
   var reached: Item? = none
-  for distance in 1..=Int(left_bag.front) {
+  for distance in 1..=longest_hop {
     tried = Item { ..item, center: item.center.stepped(toward, distance) }
     if fridge.has_room_for(tried) {
       reached = tried
